@@ -1,0 +1,19 @@
+# Notes
+
+## Open questions
+SPEC.md is a brief, so these were decided here. The owner may want them otherwise.
+
+- **Does picking up an instrument take time?** Here it takes a whole bar, in which she plays
+  nothing but can still press a switch. Otherwise there would be no "when" to plan.
+- **Are record and layer one switch or two?** Here they're one, as on most real pedals.
+- **Should progress be saved?** SPEC.md doesn't ask for it, so the game touches no file. Plans last
+  until you quit, and every song is open from the start.
+
+## Rules that must always hold
+1. She plays at most one instrument, the one she's holding, and presses at most one switch in a bar.
+2. A loop comes around at exactly the length I recorded, whether it's muted or not.
+3. Undo takes away that loop's latest layer and nothing else, and no other switch erases anything.
+4. The crowd hears what she plays and what the unmuted loops hold: no more, and no less.
+5. Any plan that produces the song wins. Any other is marked at the first bar that departs from it.
+6. Every song on the set list can be won.
+7. The loops that I see at a bar are the ones that my plan leads to, however I stepped there.
