@@ -32,8 +32,50 @@ pub fn Loop.new() -> Loop { Loop {} }
 
 pub fn Loop.is_listening(self) -> Bool { @mode is :recording | :layering }
 
+spec fn mode_after(mode: Mode, switch: Switch?, layer_count: Int) -> Mode {
+  match (switch, mode) {
+    (some(:record), :empty) => :recording
+    (some(:record), :playing) => :layering
+    (some(:record), :recording | :layering) => :playing
+    (some(:undo), _) => if layer_count <= 1 { :empty } else { :playing }
+    (some(:mute) | none, _) => mode
+  }
+}
+
 // Moves on to the next bar, in which she presses `switch` on the downbeat and plays `live`.
 pub fn Loop.play_bar(edit self, switch: Switch?, live: Part?) {
+  // Only the mute switch mutes or unmutes.
+  claim @is_muted == (old @is_muted != (switch == :mute))
+  claim @mode == mode_after(old @mode, switch, (old @layers).size)
+
+  // A loop is as long as the bars from the press that starts it to the press that closes it.
+  claim if @mode is :recording { @length == old @length + 1 }
+
+  // Once it's closed, it keeps that length and moves on by one bar, whatever is pressed.
+  claim if @mode is :playing | :layering {
+    @length == old @length and @position == (old @position + 1) % @length
+  }
+
+  // Undo removes the latest layer, and leaves the others as they were.
+  claim if switch == :undo { @layers == (old @layers)[..max((old @layers).size - 1, 0)] }
+
+  // Otherwise nothing is erased, and all that's added is what she plays into an open layer.
+  claim if switch != :undo and not @is_listening() { @layers == old @layers }
+  claim if @is_listening() {
+    was_open = (old self).is_listening()
+    latest = @layers.size - 1
+    kept: [Recorded] = if was_open { (old @layers)[latest] } else { [] }
+    added: [Recorded] = if live is some(part) {
+      [Recorded { position: @position, part }]
+    } else {
+      []
+    }
+
+    @layers.size == (old @layers).size + (if was_open { 0 } else { 1 })
+      and @layers[..latest] == (old @layers)[..latest]
+      and @layers[latest] == kept + added
+  }
+
   // A recording grows by a bar, unless this press closes it. Then it starts over.
   if @mode is :recording and switch != :record { @length += 1 }
   if @mode is not :empty {
@@ -66,8 +108,14 @@ pub fn Loop.play_bar(edit self, switch: Switch?, live: Part?) {
   }
 }
 
+pub spec fn Loop.plays(self, part: Part) -> Bool {
+  not @is_muted and any layer in @layers { layer.has(Recorded { position: @position, part }) }
+}
+
 // Returns what the loop sends to the speakers in this bar.
 pub fn Loop.sound(self) -> Sound {
+  claim every part: Part { result.has(part) == @plays(part) }
+
   var sound = Sound()
   if @is_muted { return sound }
   for layer in @layers {
