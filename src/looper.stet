@@ -43,7 +43,7 @@ spec fn mode_after(mode: Mode, switch: Switch?, layer_count: Int) -> Mode {
 }
 
 // Moves on to the next bar, in which she presses `switch` on the downbeat and plays `live`.
-pub fn Loop.play_bar(edit self, switch: Switch?, live: Part?) {
+fn Loop.play_bar(edit self, switch: Switch?, live: Part?) {
   // Only the mute switch mutes or unmutes.
   claim @is_muted == (old @is_muted != (switch == :mute))
   claim @mode == mode_after(old @mode, switch, (old @layers).size)
@@ -106,6 +106,12 @@ pub fn Loop.play_bar(edit self, switch: Switch?, live: Part?) {
   if @is_listening() and live is some(part) {
     @layers[@layers.size - 1].push(Recorded { position: @position, part })
   }
+}
+
+pub fn Loop.after(self, switch: Switch?, live: Part?) -> Loop {
+  var next = self
+  next.play_bar(switch, live)
+  next
 }
 
 pub spec fn Loop.plays(self, part: Part) -> Bool {
