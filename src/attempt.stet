@@ -1,0 +1,48 @@
+// The player's work on one song: the plan so far, and the bar and loop that the keys act on.
+import ./looper { Switch }
+import ./performance { Performance, perform }
+import ./song { Song }
+import ./stage { Hands, Move, Press }
+
+pub type Attempt {
+  pub readonly song: Song,
+  pub readonly plan: List<Move>,
+  pub readonly bar: Size = 0,
+  pub readonly loop_index: Size = 0,
+}
+  claim @plan.size == @song.bars.size and @bar < @plan.size and @loop_index < @song.loop_count
+  // The plan never presses a switch that this song's pedal doesn't have.
+  claim every move in @plan {
+    if move.foot is some(press) { press.loop_index < @song.loop_count }
+  }
+
+pub fn Attempt.new(take song: Song) -> Attempt {
+  Attempt { plan: List.filled(song.bars.size, Move {}), song }
+}
+
+// This is worked out afresh each time, so stepping back and forth can't leave anything behind.
+pub fn Attempt.performance(self) -> Performance { perform(@song, @plan) }
+
+// Stops at either end of the song.
+pub fn Attempt.step_to(edit self, bar: Int) {
+  claim @plan == old @plan
+
+  @bar = bar.clamp(0, @plan.size - 1)
+}
+
+pub fn Attempt.choose_next_loop(edit self) { @loop_index = (@loop_index + 1) % @song.loop_count }
+
+// Plans this for her hands in the current bar, or takes it back if it's what was planned.
+pub fn Attempt.toggle_hands(edit self, hands: Hands) {
+  edit move = @plan[@bar]
+  move.hands = if move.hands == hands { :rest } else { hands }
+}
+
+// The same for a switch of the chosen loop. It replaces any other press in this bar.
+pub fn Attempt.toggle_switch(edit self, switch: Switch) {
+  press = Press { loop_index: @loop_index, switch }
+  edit move = @plan[@bar]
+  move.foot = if move.foot == press { none } else { press }
+}
+
+pub fn Attempt.erase_bar(edit self) { @plan[@bar] = Move {} }

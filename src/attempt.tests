@@ -1,0 +1,41 @@
+import ./notation { plan_of }
+import ./song { score }
+
+fn three_bars() -> Attempt {
+  bars = score(["d 111", "b ..1"])
+  Attempt.new(Song { title: "", story: "", hint: "", loop_count: 2, starts_holding: :drums, bars })
+}
+
+test "a second choice for her hands or her foot replaces the first" {
+  var attempt = three_bars()
+  attempt.toggle_hands(:play(1))
+  attempt.toggle_switch(:record)
+  expect attempt.plan == plan_of(["1..", "r.."])
+
+  attempt.toggle_hands(:pick_up(:bass))
+  attempt.choose_next_loop()
+  attempt.toggle_switch(:record)
+  expect attempt.plan == plan_of(["b..", "...", "r.."])
+}
+
+test "the same choice again takes it back" {
+  var attempt = three_bars()
+  for _ in 0..2 {
+    attempt.toggle_hands(:play(2))
+    attempt.toggle_switch(:mute)
+  }
+
+  expect attempt.plan == three_bars().plan
+}
+
+test "stepping stops at the ends, and erasing a bar leaves the others" {
+  var attempt = three_bars()
+  attempt.step_to(-1)
+  attempt.toggle_hands(:play(1))
+  attempt.step_to(3)
+  attempt.toggle_switch(:undo)
+  expect attempt.plan == plan_of(["1..", "..u"])
+
+  attempt.erase_bar()
+  expect attempt.plan == plan_of(["1.."])
+}
