@@ -1,0 +1,84 @@
+// The colors, and the small pieces that the screen's rows are made of.
+import extra/term_ui as ui
+import extra/tui { Color, Run, Style }
+import ./music { Instrument, Part }
+
+// The game paints its own dark stage, so that its colors read the same in any terminal theme.
+pub const backdrop = Style { color: :numbered(252), background: :numbered(233) }
+pub const spotlight: Color = :numbered(238)
+pub const gray: Color = :numbered(245)
+pub const red: Color = :numbered(203)
+pub const amber: Color = :numbered(221)
+pub const green: Color = :numbered(114)
+
+// Each riff has its own shade, so that a pattern shows at a glance.
+table shades(instrument: Instrument) -> [u8; 3] {
+  :drums  => [208, 215, 223]
+  :bass   => [33, 75, 153]
+  :guitar => [35, 78, 157]
+  :keys   => [135, 177, 225]
+  :sax    => [178, 220, 229]
+}
+
+pub fn instrument_color(instrument: Instrument) -> Color { :numbered(shades(instrument)[1]) }
+
+pub fn part_color(part: Part) -> Color { :numbered(shades(part.instrument)[part.riff - 1]) }
+
+pub fn ink(color: Color) -> Style { Style { color } }
+
+// Dark text on a block of color. It uses reverse video, so it's still a block under NO_COLOR.
+pub fn block(color: Color) -> Style { Style { color, background: :numbered(16), reverse: true } }
+
+pub fn centered(text: Str, width: Size, fill: Str = " ") -> Text {
+  spare = max(width - text.char_count(), 0)
+  fill.repeat(spare / 2) + text + fill.repeat(spare - spare / 2)
+}
+
+// A block with a bar line down its left edge.
+pub fn tile(text: Str, width: Size, color: Color) -> Run {
+  padded = centered(text, width)
+  edged = if padded.strip_prefix(" ") is some(rest) { "▏{rest}" } else { padded }
+  Run { text: edged, style: block(color) }
+}
+
+// The items from `first` up to `end` of a row that may not all fit.
+pub data Window { first: Size, end: Size }
+
+// Returns as many of `count` items as there's room for, and always the one in focus.
+pub fn window(count: Size, focus: Size, room: Int) -> Window {
+  require focus < count
+  claim result.first <= focus < result.end <= count
+  claim result.end - result.first == min(count, max(room, 1))
+
+  shown = room.clamp(1, count)
+  first = (focus - shown / 2).clamp(0, count - shown)
+  Window { first, end: first + shown }
+}
+
+// Returns a label and the cells that are in the window, with an arrow where some are left out.
+pub fn windowed_row(
+  take label: Run,
+  count: Size,
+  shown: Window,
+  cell: fn(Size) -> Run,
+) -> List<Run> {
+  var runs: List<Run> = [label, Run { text: if shown.first > 0 { "‹" } else { " " } }]
+  for index in shown.first..shown.end { runs.push(cell(index)) }
+  if shown.end < count { runs.push(Run { text: "›" }) }
+  runs
+}
+
+expect window(22, 0, 10) == Window { first: 0, end: 10 }
+expect window(22, 21, 10) == Window { first: 12, end: 22 }
+expect centered("1", 4, fill: "━") == "━1━━"
+
+// Lists keys, each with what it does.
+pub fn key_row(keys: [(Text, Text)]) {
+  var runs = List<Run>()
+  for (key, action) in keys {
+    runs.push(Run { text: " {key}", style: Style { bold: true } })
+    runs.push(Run { text: " {action} ", style: ink(gray) })
+  }
+
+  ui.styled_text(runs, wraps: false)
+}

@@ -1,0 +1,84 @@
+// The screen on which one song is planned, and its keys.
+import extra/term_ui as ui
+import extra/tui { Run, Style }
+import ./attempt { Attempt }
+import ./look { ink }
+import ./performance { Performance }
+import ./timeline
+import ./words
+
+pub fn show(edit attempt: Attempt) {
+  ui.with_size((columns, _) => {
+    performance = attempt.performance()
+    ui.label(" {attempt.song.title}", style: Style { bold: true })
+    ui.label(" {attempt.song.story}", style: ink(look.gray))
+    timeline.show(attempt, performance, columns)
+    ui.column(padding: (1, 0), () => {
+      ui.label(words.narration(attempt, performance.stages))
+      verdict(attempt, performance)
+    })
+
+    ui.spacer()
+    key_help(attempt)
+  })
+
+  stepping_keys(edit attempt)
+  planning_keys(edit attempt)
+}
+
+fn verdict(attempt: Attempt, performance: Performance) {
+  if performance.departure is some(bar) {
+    fault = words.departure(bar, attempt.song.bars[bar], performance.stages[bar].sound())
+    ui.text("✗ {fault}", style: ink(look.red))
+  } else {
+    ui.label(
+      " ★ That's the song! The crowd never missed the band. ",
+      style: look.block(look.green),
+      width: :fit,
+    )
+  }
+}
+
+fn key_help(attempt: Attempt) {
+  letters = attempt.song.instruments().map(instrument => "{instrument.letter}").join(" ")
+  var planning: List<(Text, Text)> = [
+    ("1 2 3", "play"),
+    (letters, "pick up"),
+    ("r", "record/layer"),
+    ("m", "mute"),
+    ("u", "undo"),
+  ]
+  if attempt.song.loop_count > 1 { planning.push(("↑↓", "loop")) }
+  look.key_row(planning)
+  look.key_row([("←→", "step"), ("f", "to ✗"), ("x", "erase")])
+}
+
+fn stepping_keys(edit attempt: Attempt) {
+  if ui.is_pressed(:left) { attempt.step_to(attempt.bar - 1) }
+  if ui.is_pressed(:right) { attempt.step_to(attempt.bar + 1) }
+  if ui.is_pressed(:home) { attempt.step_to(0) }
+  if ui.is_pressed(:end) { attempt.step_to(attempt.plan.size - 1) }
+  if ui.is_pressed(:char('f')) and attempt.performance().departure is some(bar) {
+    attempt.step_to(bar)
+  }
+
+  // There are two loops at most, so the next is also the previous.
+  if ui.is_pressed(:up) or ui.is_pressed(:down) { attempt.choose_next_loop() }
+}
+
+fn planning_keys(edit attempt: Attempt) {
+  for index, digit in ['1', '2', '3'] {
+    if ui.is_pressed(:char(digit)) { attempt.toggle_hands(:play(index + 1)) }
+  }
+
+  for instrument in attempt.song.instruments() {
+    if ui.is_pressed(:char(instrument.letter)) { attempt.toggle_hands(:pick_up(instrument)) }
+  }
+
+  if ui.is_pressed(:char('r')) { attempt.toggle_switch(:record) }
+  if ui.is_pressed(:char('m')) { attempt.toggle_switch(:mute) }
+  if ui.is_pressed(:char('u')) { attempt.toggle_switch(:undo) }
+  if ui.is_pressed(:char('x')) or ui.is_pressed(:backspace) or ui.is_pressed(:delete) {
+    attempt.erase_bar()
+  }
+}
