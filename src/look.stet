@@ -5,7 +5,7 @@ import ./music { Instrument, Part }
 
 // The game paints its own dark stage, so that its colors read the same in any terminal theme.
 pub const backdrop = Style { color: :numbered(252), background: :numbered(233) }
-pub const spotlight: Color = :numbered(238)
+const spotlight: Color = :numbered(238)
 pub const gray: Color = :numbered(245)
 pub const red: Color = :numbered(203)
 pub const amber: Color = :numbered(221)
@@ -41,10 +41,10 @@ pub fn tile(text: Str, width: Size, color: Color) -> Run {
   Run { text: edged, style: block(color) }
 }
 
-// The items from `first` up to `end` of a row that may not all fit.
-pub data Window { first: Size, end: Size }
+// A row has `count` cells, of which those from `first` up to `end` are on the screen.
+pub data Window { count: Size, focus: Size, first: Size, end: Size }
 
-// Returns as many of `count` items as there's room for, and always the one in focus.
+// Returns as many of `count` cells as there's room for, and always the one in focus.
 pub fn window(count: Size, focus: Size, room: Int) -> Window {
   require focus < count
   claim result.first <= focus < result.end <= count
@@ -52,24 +52,32 @@ pub fn window(count: Size, focus: Size, room: Int) -> Window {
 
   shown = room.clamp(1, count)
   first = (focus - shown / 2).clamp(0, count - shown)
-  Window { first, end: first + shown }
+  Window { count, focus, first, end: first + shown }
 }
 
-// Returns a label and the cells that are in the window, with an arrow where some are left out.
-pub fn windowed_row(
-  take label: Run,
-  count: Size,
-  shown: Window,
-  cell: fn(Size) -> Run,
-) -> List<Run> {
-  var runs: List<Run> = [label, Run { text: if shown.first > 0 { "‹" } else { " " } }]
-  for index in shown.first..shown.end { runs.push(cell(index)) }
-  if shown.end < count { runs.push(Run { text: "›" }) }
-  runs
+const label_width = 10
+
+// Leaves out the label, and an arrow on each side.
+pub fn room_for_cells(columns: Size) -> Int { columns - label_width - 2 }
+
+// Draws a label and the cells that are in the window, with an arrow where some are left out.
+pub fn row(title: Str, color: Color, shown: Window, cell: fn(Size) -> Run) {
+  var runs: List<Run> = [
+    Run { text: " {title}".pad_end(label_width), style: ink(color) },
+    Run { text: if shown.first > 0 { "‹" } else { " " } },
+  ]
+  for index in shown.first..shown.end {
+    var run = cell(index)
+    if index == shown.focus and not run.style.reverse { run.style.background = spotlight }
+    runs.push(run)
+  }
+
+  if shown.end < shown.count { runs.push(Run { text: "›" }) }
+  ui.styled_text(runs, wraps: false)
 }
 
-expect window(22, 0, 10) == Window { first: 0, end: 10 }
-expect window(22, 21, 10) == Window { first: 12, end: 22 }
+expect window(22, 0, 10) is Window { first: 0, end: 10, .. }
+expect window(22, 21, 10) is Window { first: 12, end: 22, .. }
 expect centered("1", 4, fill: "━") == "━1━━"
 
 // Lists keys, each with what it does.

@@ -3,33 +3,52 @@ import extra/term_ui as ui
 import extra/tui { Run, Style }
 import ./attempt { Attempt }
 import ./look { ink }
+import ./pedal_view
 import ./performance { Performance }
 import ./timeline
 import ./words
 
 pub fn show(edit attempt: Attempt) {
-  ui.with_size((columns, _) => {
-    performance = attempt.performance()
-    ui.label(" {attempt.song.title}", style: Style { bold: true })
-    ui.label(" {attempt.song.story}", style: ink(look.gray))
-    timeline.show(attempt, performance, columns)
-    ui.column(padding: (1, 0), () => {
-      ui.label(words.narration(attempt, performance.stages))
-      verdict(attempt, performance)
-    })
-
-    ui.spacer()
-    key_help(attempt)
-  })
-
+  ui.with_size((columns, rows) => draw(attempt, columns, rows))
   stepping_keys(edit attempt)
   planning_keys(edit attempt)
+}
+
+// The rows of text above and below the timeline, the pedal's border and positions, and the keys.
+const fixed_rows = 2 + 2 + 3 + 2
+const fewest_layer_rows = 3
+const most_layer_rows = 6
+const gap_count = 3
+
+fn draw(attempt: Attempt, columns: Size, rows: Size) {
+  performance = attempt.performance()
+  spare = rows - fixed_rows - timeline.height(attempt.song)
+  gap = if spare >= fewest_layer_rows + gap_count { 1 } else { 0 }
+  layer_rows = (spare - gap * gap_count).clamp(1, most_layer_rows)
+
+  ui.column(gap: gap, () => {
+    ui.column(padding: (1, 0), () => {
+      ui.label(attempt.song.title, style: Style { bold: true })
+      ui.label(attempt.song.story, style: ink(look.gray))
+    })
+
+    ui.column(() => timeline.show(attempt, performance, columns))
+    ui.column(padding: (1, 0), () => {
+      verdict(attempt, performance)
+      ui.label(words.narration(attempt, performance.stages))
+    })
+
+    pedal_view.show(performance.stages[attempt.bar].loops, attempt.loop_index, layer_rows)
+  })
+
+  ui.spacer()
+  key_help(attempt)
 }
 
 fn verdict(attempt: Attempt, performance: Performance) {
   if performance.departure is some(bar) {
     fault = words.departure(bar, attempt.song.bars[bar], performance.stages[bar].sound())
-    ui.text("✗ {fault}", style: ink(look.red))
+    ui.label("✗ {fault}", style: ink(look.red))
   } else {
     ui.label(
       " ★ That's the song! The crowd never missed the band. ",

@@ -1,63 +1,56 @@
 // The song as colored bars, with what the crowd hears under each instrument, and the plan below.
-import extra/term_ui as ui
 import extra/tui { Color, Run, Style }
 import ./attempt { Attempt }
 import ./look { block, centered, ink, tile }
 import ./looper { Loop, Mode, Switch }
 import ./music { Instrument, Part, Sound }
 import ./performance { Performance }
+import ./song { Song }
 import ./stage { Hands, Stage }
 import ./words { loop_name }
 
-const label_width = 10
 const narrowest_bar = 3
 const widest_bar = 7
+
+// The bar numbers, two rows for each instrument, her hands and a row for each loop.
+pub fn height(song: Song) -> Int { 1 + 2 * song.instruments().size + 1 + song.loop_count }
 
 pub fn show(attempt: Attempt, performance: Performance, columns: Size) {
   bars = attempt.song.bars
   stages = performance.stages
-  room = columns - label_width - 2
+  room = look.room_for_cells(columns)
   width = (room / bars.size).clamp(narrowest_bar, widest_bar)
-  grid = Grid {
-    count: bars.size,
-    shown: look.window(bars.size, attempt.bar, room / width),
-    cursor: attempt.bar,
-  }
+  shown = look.window(bars.size, attempt.bar, room / width)
 
-  grid.row("Bar", look.gray, bar => number_cell(bar, attempt.bar, performance.departure, width))
+  look.row(
+    "Bar",
+    look.gray,
+    shown,
+    bar => number_cell(bar, attempt.bar, performance.departure, width),
+  )
   for instrument in attempt.song.instruments() {
-    grid.row("{instrument.letter} {instrument.title}", look.instrument_color(instrument), bar => {
-      song_cell(parts_of(bars[bar], instrument), width)
-    })
+    look.row(
+      "{instrument.letter} {instrument.title}",
+      look.instrument_color(instrument),
+      shown,
+      bar => { song_cell(parts_of(bars[bar], instrument), width) },
+    )
 
-    grid.row("  heard", look.gray, bar => {
+    look.row("  heard", look.gray, shown, bar => {
       heard = parts_of(stages[bar].sound(), instrument)
       heard_cell(parts_of(bars[bar], instrument), heard, performance.departure == bar, width)
     })
   }
 
-  grid.row("  Hands", :usual, bar => hands_cell(attempt.plan[bar].hands, stages[bar], width))
+  look.row("  Hands", :usual, shown, bar => hands_cell(attempt.plan[bar].hands, stages[bar], width))
   for index in 0..attempt.song.loop_count {
     pointer = if index == attempt.loop_index { "▸" } else { " " }
-    grid.row("{pointer} Loop {loop_name(index)}", :usual, bar => {
+    look.row("{pointer} Loop {loop_name(index)}", :usual, shown, bar => {
       state = stages[bar].loops[index]
       switch = attempt.plan[bar].switch_on(index) else return loop_cell(state, width)
       press_cell(switch, state, width)
     })
   }
-}
-
-data Grid { count: Size, shown: look.Window, cursor: Size }
-
-fn Grid.row(self, title: Str, color: Color, cell: fn(Size) -> Run) {
-  label = Run { text: " {title}".pad_end(label_width), style: ink(color) }
-  runs = look.windowed_row(label, @count, @shown, bar => {
-    var run = cell(bar)
-    if bar == @cursor and not run.style.reverse { run.style.background = look.spotlight }
-    run
-  })
-
-  ui.styled_text(runs, wraps: false)
 }
 
 fn parts_of(sound: Sound, instrument: Instrument) -> List<Part> {

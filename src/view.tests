@@ -19,7 +19,7 @@ fn rows(screen: Str) -> List<Text> {
 }
 
 test "the timeline shows the song, what's heard, the plan and the first departure" {
-  expect rows(screen_after(0, "r1,2,rs,,2"))[2..9] == [
+  expect rows(screen_after(0, "r1,2,rs,,2"))[3..10] == [
     "Bar 1 2 3 4 ✗5 6 7 8",
     "g Guitar 1 2 1 2 1 2 1 2",
     "heard ━━━1━━━━━━2━━━━━━1━━━━━━2━━━━━━1━━━━━━2━━━━━━1━━━━━━2━━━",
@@ -51,4 +51,31 @@ test "she can't pick up an instrument that the song doesn't have" {
 
 test "a narrow screen scrolls to keep the current bar in view" {
   expect rows(screen_after(11, "{end}{left}", size: (30, 24))).has("Bar ‹17 18 19 20 21 22")
+}
+
+// Returns the rows of the loops' panels, without their borders.
+fn pedal_rows(screen: Str) -> List<Text> {
+  inside = screen.lines().filter(line => line.starts_with("│")).join("\n")
+  rows(inside.replace("│", " ")).filter(row => not row.is_empty())
+}
+
+test "stepping shows each loop's layers and position, as they are in that bar" {
+  keys = "r1,2,rb,,r1,2,r"
+  expect screen_after(1, keys).contains("Loop A: playing, 1 of 2")
+  expect pedal_rows(screen_after(1, keys)) == ["▼1 2", "Layer 2 b1 b2", "Layer 1 d1 d2"]
+  expect pedal_rows(screen_after(1, "{keys},")) == ["1 ▼2", "Layer 2 b1 b2", "Layer 1 d1 d2"]
+
+  earlier = screen_after(1, keys + left.repeat(2))
+  expect earlier.contains("Loop A: layering, 1 of 2")
+  expect pedal_rows(earlier) == ["▼1 2", "Layer 2 b1 ·", "Layer 1 d1 d2"]
+  expect screen_after(1, "{keys},m").contains("Loop A: playing, MUTED, 2 of 2")
+}
+
+test "layers that don't fit share a row, so nothing that's recorded is hidden" {
+  expect pedal_rows(screen_after(11, "r1,r,r2,r,r3,rd,r1"))
+    == ["▼1 Nothing is recorded.", "Layer 4 d1", "Layer 3 k3", "1 to 2 k1k2"]
+}
+
+test "a long loop scrolls to keep its position in view" {
+  expect pedal_rows(screen_after(11, "r{end}"))[0] == "‹ 17 18 19 20 21 ▼22 Nothing is recorded."
 }
