@@ -6,8 +6,7 @@ import io
 import screen_io { ScreenIo }
 import terminal
 import extra/term_ui as ui
-import ./attempt { Attempt }
-import ./set_list { songs }
+import ./game { Game }
 import ./view
 
 // One Foot on the Looper: a silent puzzle about covering for a whole band with a loop pedal.
@@ -16,10 +15,13 @@ data Options is cli.Cli {}
 // How long the program has to finish after a signal such as SIGTERM.
 const time_to_stop = 5s
 
+// The game has no Alt keys, so Esc and a quick second key are two keys.
+const options = ui.Options { uses_alt: false, uses_mouse: false }
+
 // Takes over the terminal, runs the view until it ends, and then puts the terminal back.
-fn run_on_screen(edit app: Attempt) -> ui.Ending {
+fn run_on_screen(edit game: Game) -> ui.Ending {
   (ending, received) = terminal.full_screen(time_to_stop, screen => with ScreenIo = screen.io() {
-    ui.run(edit app, (edit draft, edit provider) => with ui.View = edit provider {
+    ui.run(edit game, options, (edit draft, edit provider) => with ui.View = edit provider {
       view.show(edit draft)
     })
   })
@@ -31,8 +33,8 @@ fn run_on_screen(edit app: Attempt) -> ui.Ending {
 
 fn main() -> u8 {
   _ = cli.read<Options>("looper") catch e { return cli.report(e) }
-  var app = Attempt.new(songs[0])
-  ending = run_on_screen(edit app) catch e {
+  var game = Game.new()
+  ending = run_on_screen(edit game) catch e {
     return io.report(1, "looper: can't use the terminal: {e}")
   }
 

@@ -121,7 +121,7 @@ pub const songs: List<Song> = [
   },
   Song {
     title: "Dead Stop",
-    story: "Two loops stop on the same beat, and start on the same beat. You have one foot.",
+    story: "Two loops stop on the same beat, and start on the same beat. With one foot.",
     hint: "Mute one loop a bar early, and play its part yourself. Come back in the same way.",
     loop_count: 2,
     starts_holding: :drums,

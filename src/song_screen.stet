@@ -51,7 +51,7 @@ fn verdict(attempt: Attempt, performance: Performance) {
     ui.label("✗ {fault}", style: ink(look.red))
   } else {
     ui.label(
-      " ★ That's the song! The crowd never missed the band. ",
+      " ★ That's the song! The crowd never missed the band. Press Enter to go on. ",
       style: look.block(look.green),
       width: :fit,
     )
@@ -69,7 +69,7 @@ fn key_help(attempt: Attempt) {
   ]
   if attempt.song.loop_count > 1 { planning.push(("↑↓", "loop")) }
   look.key_row(planning)
-  look.key_row([("←→", "step"), ("f", "to ✗"), ("x", "erase")])
+  look.key_row([("←→", "step"), ("f", "to ✗"), ("x", "erase"), ("Esc", "set list")])
 }
 
 fn stepping_keys(edit attempt: Attempt) {

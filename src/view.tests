@@ -1,16 +1,27 @@
 // A Session runs the view with no terminal.
 import ./set_list { songs }
+import ./solutions { solutions }
+import ./stage { Move }
 
 const left = "\x1b[D"
 const right = "\x1b[C"
 const down = "\x1b[B"
 const end = "\x1b[F"
 
-// Returns the text on the screen after these keys are typed. A comma stands for the right arrow.
+fn render(edit session: ui.Session, edit game: Game) -> Text {
+  session.render((edit provider) => with ui.View = edit provider { show(edit game) }).text()
+}
+
+// Types these keys, and returns the text on the screen. A comma stands for the right arrow.
+fn press(edit session: ui.Session, edit game: Game, keys: Str) -> Text {
+  session.send_keys(keys.replace(",", right), uses_alt: false)
+  render(edit session, edit game)
+}
+
+// Opens a song in a new game, and types these keys.
 fn screen_after(song_index: Size, keys: Str, size: (Int, Int) = (80, 24)) -> Text {
-  var attempt = Attempt.new(songs[song_index]), session = ui.Session.new(size)
-  session.send_keys(keys.replace(",", right))
-  session.render((edit provider) => with ui.View = edit provider { show(edit attempt) }).text()
+  var game = Game.new(), session = ui.Session.new(size)
+  press(edit session, edit game, "{down.repeat(song_index)}\r{keys}")
 }
 
 // Returns the screen's rows with single spaces, and without the bar lines.
@@ -78,4 +89,47 @@ test "layers that don't fit share a row, so nothing that's recorded is hidden" {
 
 test "a long loop scrolls to keep its position in view" {
   expect pedal_rows(screen_after(11, "r{end}"))[0] == "‹ 17 18 19 20 21 ▼22 Nothing is recorded."
+}
+
+// Returns the keys that enter a plan, starting from the first bar and loop A.
+fn keys_for(plan: [Move]) -> Text {
+  var keys = "", loop_index = 0
+  for move in plan {
+    if move.foot is some(foot) {
+      if foot.loop_index != loop_index { keys.add(down) }
+      loop_index = foot.loop_index
+      keys.add(foot.switch.name[..1])
+    }
+
+    keys.add(match move.hands {
+      :rest => ","
+      :play(riff) => "{riff},"
+      :pick_up(instrument) => "{instrument.letter},"
+    })
+  }
+
+  keys
+}
+
+test "the whole set can be won from the keyboard, and nothing is cut off at 80 by 24" {
+  set_time_limit(120s)
+  var game = Game.new(), session = ui.Session.new((80, 24))
+  expect render(edit session, edit game).contains("0 of 12 covered")
+  for index, plan in solutions() {
+    opened = press(edit session, edit game, "\r")
+    expect opened.contains(songs[index].story) and opened.contains("✗ Bar 1")
+    won = press(edit session, edit game, keys_for(plan))
+    expect won.contains("That's the song!") and not won.contains("…") and not won.contains("‹")
+  }
+
+  finale = press(edit session, edit game, "\r")
+  expect finale.contains("12 of 12 covered") and finale.contains("The band bursts in")
+}
+
+test "Enter doesn't leave a song that isn't won" {
+  expect screen_after(0, "1\r") == screen_after(0, "1")
+}
+
+test "each song keeps its own plan while another is open" {
+  expect screen_after(0, "r1,2\x1b{down}\r3,3q\x1b[A\r") == screen_after(0, "r1,2")
 }

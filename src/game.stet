@@ -1,0 +1,23 @@
+// The whole evening: a plan for every song, and which one is on the screen.
+import ./attempt { Attempt }
+import ./set_list { songs }
+
+pub data Game { attempts: List<Attempt>, chosen: Size = 0, is_song_open: Bool = false }
+  where chosen < attempts.size
+
+pub fn Game.new() -> Game { Game { attempts: songs.map(song => Attempt.new(song)) } }
+
+pub fn Game.win_count(self) -> Int { @attempts.count(attempt => attempt.performance().is_win()) }
+
+// Opens the next song that isn't won yet, or the set list if they all are.
+pub fn Game.move_on(edit self) {
+  for ahead in 1..=@attempts.size {
+    index = (@chosen + ahead) % @attempts.size
+    if not @attempts[index].performance().is_win() {
+      @chosen = index
+      return
+    }
+  }
+
+  @is_song_open = false
+}
