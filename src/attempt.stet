@@ -9,6 +9,7 @@ pub type Attempt {
   pub readonly plan: List<Move>,
   pub readonly bar: Size = 0,
   pub readonly loop_index: Size = 0,
+  pub readonly is_running: Bool = false,  // The bars are going by on their own.
 }
   claim @plan.size == @song.bars.size and @bar < @plan.size and @loop_index < @song.loop_count
   // The plan never presses a switch that this song's pedal doesn't have.
@@ -28,6 +29,17 @@ pub fn Attempt.step_to(edit self, bar: Int) {
   claim @plan == old @plan
 
   @bar = bar.clamp(0, @plan.size - 1)
+}
+
+// Starts a run-through from the top. It ends at the first departure, or else at the last bar.
+pub fn Attempt.start_run(edit self) { (@bar, @is_running) = (0, true) }
+
+pub fn Attempt.stop_run(edit self) { @is_running = false }
+
+pub fn Attempt.advance_run(edit self) {
+  last = @performance().departure else (@plan.size - 1)
+  if @bar < last { @bar += 1 }
+  @is_running = @bar < last
 }
 
 pub fn Attempt.choose_next_loop(edit self) { @loop_index = (@loop_index + 1) % @song.loop_count }

@@ -10,6 +10,7 @@ import ./words
 
 pub fn show(edit attempt: Attempt) {
   ui.with_size((columns, rows) => draw(attempt, columns, rows))
+  run_through(edit attempt)
   stepping_keys(edit attempt)
   planning_keys(edit attempt)
 }
@@ -69,7 +70,31 @@ fn key_help(attempt: Attempt) {
   ]
   if attempt.song.loop_count > 1 { planning.push(("↑↓", "loop")) }
   look.key_row(planning)
-  look.key_row([("←→", "step"), ("f", "to ✗"), ("x", "erase"), ("Esc", "set list")])
+  look.key_row([
+    ("←→", "step"),
+    ("Space", if attempt.is_running { "stop" } else { "run" }),
+    ("f", "to ✗"),
+    ("x", "erase"),
+    ("Esc", "set list"),
+  ])
+}
+
+const bar_time = 600ms
+
+fn run_through(edit attempt: Attempt) {
+  if not attempt.is_running {
+    if ui.is_pressed(:char(' ')) { attempt.start_run() }
+    return
+  }
+
+  if ui.every("bar", bar_time) { attempt.advance_run() }
+
+  // A key only stops the run, since the bar that it was meant for may have just gone by.
+  ui.intercept_keys(event => {
+    if event is :key(_, :ctrl) { return false }
+    attempt.stop_run()
+    true
+  })
 }
 
 fn stepping_keys(edit attempt: Attempt) {

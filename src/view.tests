@@ -133,3 +133,27 @@ test "Enter doesn't leave a song that isn't won" {
 test "each song keeps its own plan while another is open" {
   expect screen_after(0, "r1,2\x1b{down}\r3,3q\x1b[A\r") == screen_after(0, "r1,2")
 }
+
+// Plans the first song, presses Space, and returns the bar that's shown after each beat.
+fn bars_of_run(plan_keys: Str, beats: Int) -> List<Int> {
+  var game = Game.new(), session = ui.Session.new((80, 24)), bars = List<Int>()
+  _ = press(edit session, edit game, "\r{plan_keys} ")
+  for _ in 0..beats {
+    bars.push(game.attempts[0].bar + 1)
+    session.advance(600ms)
+    _ = render(edit session, edit game)
+  }
+
+  expect not game.attempts[0].is_running
+  bars
+}
+
+test "Space runs from the top to the first departure, or to the end" {
+  expect bars_of_run(",,", 2) == [1, 1]
+  expect bars_of_run("1,2,,,", 5) == [1, 2, 3, 3, 3]
+  expect bars_of_run("r1,2,rs,,1,1,2,3", 9) == [1, 2, 3, 4, 5, 6, 7, 8, 8]
+}
+
+test "a key stops a run, and changes nothing" {
+  expect screen_after(0, "1,2 {each("x", " ", "q", right)}") == screen_after(0, "1,2{left}")
+}
