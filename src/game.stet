@@ -2,12 +2,20 @@
 import ./attempt { Attempt }
 import ./set_list { songs }
 
-pub data Game { attempts: List<Attempt>, chosen: Size = 0, is_song_open: Bool = false }
-  where chosen < attempts.size
+pub type Dialog = rules | hint | clear
+
+pub data Game {
+  attempts: List<Attempt>,
+  chosen: Size = 0,
+  is_song_open: Bool = false,
+  dialog: Dialog? = none,
+} where chosen < attempts.size
 
 pub fn Game.new() -> Game { Game { attempts: songs.map(song => Attempt.new(song)) } }
 
 pub fn Game.win_count(self) -> Int { @attempts.count(attempt => attempt.performance().is_win()) }
+
+pub fn Game.start_over(edit self) { @attempts[@chosen] = Attempt.new(@attempts[@chosen].song) }
 
 // Opens the next song that isn't won yet, or the set list if they all are.
 pub fn Game.move_on(edit self) {

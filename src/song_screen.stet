@@ -75,7 +75,10 @@ fn key_help(attempt: Attempt) {
     ("Space", if attempt.is_running { "stop" } else { "run" }),
     ("f", "to ✗"),
     ("x", "erase"),
-    ("Esc", "set list"),
+    ("c", "clear"),
+    ("h", "hint"),
+    ("?", "rules"),
+    ("Esc", "back"),
   ])
 }
 

@@ -157,3 +157,14 @@ test "Space runs from the top to the first departure, or to the end" {
 test "a key stops a run, and changes nothing" {
   expect screen_after(0, "1,2 {each("x", " ", "q", right)}") == screen_after(0, "1,2{left}")
 }
+
+test "the rules and a hint open, take no planning keys, and close" {
+  expect screen_after(0, "?").contains("The same key takes it back.")
+  expect screen_after(3, "h").contains("Give the bass a layer of its own.")
+  expect screen_after(0, "1{each("?", "h")}2r,y\x1b") == screen_after(0, "1")
+}
+
+test "a plan is cleared only after y" {
+  expect screen_after(0, "r1,2cy") == screen_after(0, "")
+  expect screen_after(0, "r1,2c{each("n", "\r", "\x1b")}") == screen_after(0, "r1,2")
+}

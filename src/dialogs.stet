@@ -1,0 +1,68 @@
+// The boxes that open over a screen: the rules, a song's hint, and the question before a wipe.
+import extra/term_ui as ui
+import extra/tui { Key, Style }
+import ./game { Dialog, Game }
+import ./look
+
+const rules: List<(Text, Text)> = [
+  (
+    "Goal",
+    "Make what's heard match the song's colored bars, in every bar. The number on a bar is the riff that's played in it.",
+  ),
+  (
+    "Hands",
+    "In each bar she plays one riff on the instrument that she's holding, or rests, or spends the bar picking up another.",
+  ),
+  ("Foot", "In each bar she can also press one switch, on the first beat."),
+  (
+    "Record",
+    "Starts an empty loop. Press it again to close the loop, which then repeats at exactly that length. After that, one press opens a layer and the next closes it. All that she plays in between comes around again.",
+  ),
+  ("Mute", "Silences a loop, or brings it back. It keeps turning."),
+  ("Undo", "Removes a loop's latest layer. With none left, it's empty."),
+  ("Planning", "Step to any bar and press keys. The same key takes it back."),
+]
+
+pub fn show(edit game: Game, dialog: Dialog) {
+  title = match dialog {
+    :rules => "How to play"
+    :hint => "Hint"
+    :clear => "Start over?"
+  }
+
+  ui.dialog(dialog.name, title, width: :fixed(if dialog is :rules { 76 } else { 56 }), () => {
+    ui.column(gap: 1, padding: (1, 1), style: look.backdrop, () => match dialog {
+      :rules => {
+        ui.column(() => for (topic, rule) in rules { show_rule(topic, rule) })
+        look.key_row([("Esc", "close")])
+      }
+      :hint => {
+        ui.text(game.attempts[game.chosen].song.hint)
+        look.key_row([("Esc", "close")])
+      }
+      :clear => ask_to_clear(edit game)
+    })
+
+    for key in closing_keys {
+      if ui.is_pressed(key) { game.dialog = none }
+    }
+  })
+}
+
+const closing_keys: List<Key> = [:escape, :enter, :char('q'), :char('n'), :char('h'), :char('?')]
+
+fn show_rule(topic: Str, rule: Str) {
+  ui.row(() => {
+    ui.label(topic, style: Style { color: look.amber, bold: true }, width: :fixed(10))
+    ui.text(rule, width: :fill)
+  })
+}
+
+fn ask_to_clear(edit game: Game) {
+  ui.text("This erases every bar of your plan for this song.")
+  look.key_row([("y", "erase it"), ("Esc", "keep it")])
+  if ui.is_pressed(:char('y')) {
+    game.start_over()
+    game.dialog = none
+  }
+}
