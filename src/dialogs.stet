@@ -31,7 +31,7 @@ pub fn show(edit game: Game, dialog: Dialog) {
   }
 
   ui.dialog(dialog.name, title, width: :fixed(if dialog is :rules { 76 } else { 56 }), () => {
-    ui.column(gap: 1, padding: (1, 1), style: look.backdrop, () => match dialog {
+    ui.column(gap: 1, padding: (1, 1), () => match dialog {
       :rules => {
         ui.column(() => for (topic, rule) in rules { show_rule(topic, rule) })
         look.key_row([("Esc", "close")])
@@ -53,7 +53,7 @@ const closing_keys: List<Key> = [:escape, :enter, :char('q'), :char('n'), :char(
 
 fn show_rule(topic: Str, rule: Str) {
   ui.row(() => {
-    ui.label(topic, style: Style { color: look.amber, bold: true }, width: :fixed(10))
+    ui.label(topic, style: Style { bold: true }, width: :fixed(10))
     ui.text(rule, width: :fill)
   })
 }

@@ -15,7 +15,10 @@ pub fn Game.new() -> Game { Game { attempts: songs.map(song => Attempt.new(song)
 
 pub fn Game.win_count(self) -> Int { @attempts.count(attempt => attempt.performance().is_win()) }
 
-pub fn Game.start_over(edit self) { @attempts[@chosen] = Attempt.new(@attempts[@chosen].song) }
+pub fn Game.start_over(edit self) {
+  edit attempt = @attempts[@chosen]
+  attempt = Attempt.new(copy attempt.song)
+}
 
 // Opens the next song that isn't won yet, or the set list if they all are.
 pub fn Game.move_on(edit self) {
