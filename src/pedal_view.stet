@@ -8,10 +8,13 @@ import ./timeline { mode_color }
 import ./words { loop_name }
 
 const narrowest_cell = 4
+const most_layer_rows = 6
+const frame_rows = 3  // two borders, and the positions
 
-// Draws the loops side by side. Each has a border, a row of positions and up to `layer_rows` more.
-pub fn show(loops: [Loop], chosen: Size, layer_rows: Size) {
-  ui.row(height: :fixed(layer_rows + 3), () => {
+// Draws the loops side by side.
+pub fn show(loops: [Loop], chosen: Size, rows: Size) {
+  layer_rows = (rows - frame_rows).clamp(1, most_layer_rows)
+  ui.row(height: :fixed(layer_rows + frame_rows), () => {
     for index, state in loops {
       border = ink(if index == chosen { mode_color(state.mode) } else { look.gray })
       ui.panel(title(index, state), width: :fill, border_style: border, () => {

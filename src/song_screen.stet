@@ -15,19 +15,16 @@ pub fn show(edit attempt: Attempt) {
   planning_keys(edit attempt)
 }
 
-// The rows of text above and below the timeline, the pedal's border and positions, and the keys.
-const fixed_rows = 2 + 2 + 3 + 2
-const fewest_layer_rows = 3
-const most_layer_rows = 6
+// The title and story, the verdict and narration, a pedal that shows three layers, and the keys.
+const rows_around_timeline = 2 + 2 + 6 + 2
 const gap_count = 3
 
 fn draw(attempt: Attempt, columns: Size, rows: Size) {
   performance = attempt.performance()
-  spare = rows - fixed_rows - timeline.height(attempt.song)
-  gap = if spare >= fewest_layer_rows + gap_count { 1 } else { 0 }
-  layer_rows = (spare - gap * gap_count).clamp(1, most_layer_rows)
+  spare = rows - rows_around_timeline - timeline.height(attempt.song)
+  gap = if spare >= gap_count { 1 } else { 0 }
 
-  ui.column(gap: gap, () => {
+  ui.column(height: :fill, gap: gap, () => {
     ui.column(padding: (1, 0), () => {
       ui.label(attempt.song.title, style: Style { bold: true })
       ui.label(attempt.song.story, style: ink(look.gray))
@@ -39,17 +36,17 @@ fn draw(attempt: Attempt, columns: Size, rows: Size) {
       ui.label(words.narration(attempt, performance.stages))
     })
 
-    pedal_view.show(performance.stages[attempt.bar].loops, attempt.loop_index, layer_rows)
+    loops = performance.stages[attempt.bar].loops
+    ui.with_size((_, rows_left) => pedal_view.show(loops, attempt.loop_index, rows_left))
   })
 
-  ui.spacer()
   key_help(attempt)
 }
 
 fn verdict(attempt: Attempt, performance: Performance) {
   if performance.departure is some(bar) {
     fault = words.departure(bar, attempt.song.bars[bar], performance.stages[bar].sound())
-    ui.label("✗ {fault}", style: ink(look.red))
+    ui.text("✗ {fault}", style: ink(look.red))
   } else {
     ui.label(
       " ★ That's the song! The crowd never missed the band. Press Enter to go on. ",

@@ -168,3 +168,10 @@ test "a plan is cleared only after y" {
   expect screen_after(0, "r1,2cy") == screen_after(0, "")
   expect screen_after(0, "r1,2c{each("n", "\r", "\x1b")}") == screen_after(0, "r1,2")
 }
+
+test "a departure with many faults wraps, and the pedal makes room for it" {
+  var game = Game.new(), session = ui.Session.new((40, 24))
+  screen = press(edit session, edit game, "{down.repeat(11)}\rr1,2,3,rd,r1,1,1")
+  expect rows(screen).join(" ").contains("✗ Bar 6 is missing Drums 2, and shouldn't have Drums 1.")
+  expect screen.lines()[21].starts_with("╰") and screen.contains("1 2 3 play")
+}
