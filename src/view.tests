@@ -175,3 +175,36 @@ test "a departure with many faults wraps, and the pedal makes room for it" {
   expect rows(screen).join(" ").contains("✗ Bar 6 is missing Drums 2, and shouldn't have Drums 1.")
   expect screen.lines()[21].starts_with("╰") and screen.contains("1 2 3 play")
 }
+
+type Columns = Int where 1 <= it <= 140
+type Rows = Int where 1 <= it <= 45
+
+// A Session doesn't catch panics, so any panic in the view fails this test.
+test "any keys at any size leave a game that draws" (
+  columns: Columns,
+  lines: Rows,
+  song: u8,
+  choices: List<u8>,
+) {
+  var game = Game.new(), session = ui.Session.new((columns, lines))
+  _ = press(edit session, edit game, "{down.repeat(song % songs.size)}\r")
+  for choice in choices.first_items(40) {
+    events = session.active_events()
+    session.send_event(events[choice % events.size])
+    session.advance(300ms)
+    _ = render(edit session, edit game)
+  }
+}
+
+test "the fullest loop that a song allows is drawn at any size" {
+  // One bar long, with a layer left open while she plays every riff of every instrument.
+  keys = "r1,r,r2,3,d,1,2,3,b,1,2,3,s,1,2,3,k,1"
+  expect screen_after(11, keys).contains("k2k3d1d2d3b1b2b3s1s2s3k1")
+  _ = screen_after(11, keys, size: (each(1, 12, 30, 200), each(1, 10, 60)))
+}
+
+test "stepping anywhere and back shows the same bar as before" (steps: List<Bool>) {
+  keys = "r1,2,rb,,r1,2,u,m"
+  wander = steps.first_items(20).map(is_forward => if is_forward { right } else { left }).join("")
+  expect screen_after(1, "{keys}{wander}{end}{left.repeat(4)}") == screen_after(1, keys)
+}

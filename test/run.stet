@@ -1,6 +1,4 @@
 // Types into the built program, PROGRAM, on a terminal of its own, and checks what it draws.
-//
-// Keep this to starting, a key or two and quitting. Test whole screens with a ui.Session.
 import exec
 import net
 import settings
@@ -29,9 +27,14 @@ fn main() {
   terminal = Exec.stream(child, :input) else panic("it has no terminal")
   var screen = tui.Pane.new(80, 24, 0)
   wait_for(terminal, edit screen, "Soundcheck")
-  terminal.add("\r1".bytes)
-  wait_for(terminal, edit screen, "Bar 2 is missing")
-  terminal.add("qq".bytes)
+
+  // Win the last song, which is the largest. A comma stands for the right arrow, and v for down.
+  keys = "vvvvvvvvvvv\rr1,2,3,rd,1,vr2,vm1,vrb,r1,2,s,r1,vm1,2,2,3,vu3,1,d,m2,vus,3"
+  terminal.add(keys.replace(",", "\x1b[C").replace("v", "\x1b[B").bytes)
+  wait_for(terminal, edit screen, "That's the song!")
+  terminal.add("q".bytes)
+  wait_for(terminal, edit screen, "1 of 12 covered")
+  terminal.add("q".bytes)
 
   // Read to the end, since it can't end while the terminal's buffer is full.
   while tasks.limit_waits(10s, () => terminal.next()) is not none {}
