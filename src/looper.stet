@@ -108,7 +108,24 @@ fn Loop.play_bar(edit self, switch: Switch?, live: Part?) {
   }
 }
 
+spec fn Loop.holds(self, recorded: Recorded) -> Bool {
+  any layer in @layers { layer.has(recorded) }
+}
+
+// Returns the loop during the next bar.
 pub fn Loop.after(self, switch: Switch?, live: Part?) -> Loop {
+  // Nothing that she recorded is lost unless she presses undo.
+  claim every recorded: Recorded {
+    if @holds(recorded) and switch != :undo { result.holds(recorded) }
+  }
+
+  // Nothing gets into a loop that she didn't play in that very bar.
+  claim every recorded: Recorded {
+    if result.holds(recorded) and not @holds(recorded) {
+      live == recorded.part and recorded.position == result.position
+    }
+  }
+
   var next = self
   next.play_bar(switch, live)
   next

@@ -29,6 +29,9 @@ pub type Stage {
   claim if @live is some(part) { part.instrument == @holding }
 
 pub fn Stage.new(holding: Instrument, loop_count: Size) -> Stage {
+  claim result.holding == holding and result.loops.size == loop_count
+  claim every each_loop in result.loops { each_loop.mode is :empty and not each_loop.is_muted }
+
   Stage { holding, loops: List.filled(loop_count, Loop.new()) }
 }
 
