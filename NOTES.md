@@ -17,3 +17,18 @@ SPEC.md is a brief, so these were decided here. The owner may want them otherwis
 5. Any plan that produces the song wins. Any other is marked at the first bar that departs from it.
 6. Every song on the set list can be won.
 7. The loops that I see at a bar are the ones that my plan leads to, however I stepped there.
+
+## Other rules that a player would notice
+- She walks on holding the instrument that opens the song.
+- A part that's played and looped at once, or held by two loops, sounds as one. Two different riffs
+  of one instrument are both heard, and so depart from the song.
+- A loop records only what she plays, and never the other loop. Rests count toward its length.
+- A layer stays open until it's closed or undone, over any number of laps and instruments.
+- Undo drops an open layer too, and counts a layer that has nothing in it. Undoing the only layer
+  empties the loop, which can then take a new length. On an empty loop it does nothing. There's no redo.
+- Mute is independent of the other switches: a muted loop still records, and stays muted when emptied.
+- Loops may still be playing or recording when the song ends.
+- A song counts as covered for as long as its plan wins, so editing a winning plan can lose the star.
+- Enter on a won song opens the next one that isn't won.
+- A run-through stops at the first departure. A key pressed during one only stops it.
+- When a loop's layers don't all fit on the screen, the oldest share a row.
