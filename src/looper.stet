@@ -27,10 +27,19 @@ pub type Loop {
   claim if @mode is :empty { @length == 0 and @position == 0 } else { @position < @length }
   claim if @mode is :recording { @layers.size == 1 and @position == @length - 1 }
   claim if @mode is :layering { @layers.size >= 2 }
+  // Nothing is recorded at a position that the loop never reaches.
+  claim every layer in @layers {
+    every recorded in layer { recorded.position < @length }
+  }
 
 pub fn Loop.new() -> Loop { Loop {} }
 
-pub fn Loop.is_listening(self) -> Bool { @mode is :recording | :layering }
+pub fn Loop.is_listening(self) -> Bool {
+  // The code and the claims both ask this, so they would share a mistake in it.
+  claim result == (@mode is not :empty and @mode is not :playing)
+
+  @mode is :recording | :layering
+}
 
 spec fn mode_after(mode: Mode, switch: Switch?, layer_count: Int) -> Mode {
   match (switch, mode) {
@@ -42,40 +51,8 @@ spec fn mode_after(mode: Mode, switch: Switch?, layer_count: Int) -> Mode {
   }
 }
 
-// Moves on to the next bar, in which she presses `switch` on the downbeat and plays `live`.
+// Does the work of `after`, which has the claims because it's what the stage calls.
 fn Loop.play_bar(edit self, switch: Switch?, live: Part?) {
-  // Only the mute switch mutes or unmutes.
-  claim @is_muted == (old @is_muted != (switch == :mute))
-  claim @mode == mode_after(old @mode, switch, (old @layers).size)
-
-  // A loop is as long as the bars from the press that starts it to the press that closes it.
-  claim if @mode is :recording { @length == old @length + 1 }
-
-  // Once it's closed, it keeps that length and moves on by one bar, whatever is pressed.
-  claim if @mode is :playing | :layering {
-    @length == old @length and @position == (old @position + 1) % @length
-  }
-
-  // Undo removes the latest layer, and leaves the others as they were.
-  claim if switch == :undo { @layers == (old @layers)[..max((old @layers).size - 1, 0)] }
-
-  // Otherwise nothing is erased, and all that's added is what she plays into an open layer.
-  claim if switch != :undo and not @is_listening() { @layers == old @layers }
-  claim if @is_listening() {
-    was_open = (old self).is_listening()
-    latest = @layers.size - 1
-    kept: [Recorded] = if was_open { (old @layers)[latest] } else { [] }
-    added: [Recorded] = if live is some(part) {
-      [Recorded { position: @position, part }]
-    } else {
-      []
-    }
-
-    @layers.size == (old @layers).size + (if was_open { 0 } else { 1 })
-      and @layers[..latest] == (old @layers)[..latest]
-      and @layers[latest] == kept + added
-  }
-
   // A recording grows by a bar, unless this press closes it. Then it starts over.
   if @mode is :recording and switch != :record { @length += 1 }
   if @mode is not :empty {
@@ -112,8 +89,41 @@ spec fn Loop.holds(self, recorded: Recorded) -> Bool {
   any layer in @layers { layer.has(recorded) }
 }
 
-// Returns the loop during the next bar.
+// Returns the loop during the next bar, in which she presses `switch` on the downbeat and plays
+// `live`.
 pub fn Loop.after(self, switch: Switch?, live: Part?) -> Loop {
+  // Only the mute switch mutes or unmutes.
+  claim result.is_muted == (@is_muted != (switch == :mute))
+  claim result.mode == mode_after(@mode, switch, @layers.size)
+
+  // A loop is as long as the bars from the press that starts it to the press that closes it.
+  claim if result.mode is :recording { result.length == @length + 1 }
+
+  // Once it's closed, it keeps that length and moves on by one bar, whatever is pressed.
+  claim if result.mode is :playing | :layering {
+    result.length == @length and result.position == (@position + 1) % @length
+  }
+
+  // Undo removes the latest layer, and leaves the others as they were.
+  claim if switch == :undo { result.layers == @layers[..max(@layers.size - 1, 0)] }
+
+  // Otherwise nothing is erased, and all that's added is what she plays into an open layer.
+  claim if switch != :undo and not result.is_listening() { result.layers == @layers }
+  claim if result.is_listening() {
+    was_open = @is_listening()
+    latest = result.layers.size - 1
+    kept: [Recorded] = if was_open { @layers[latest] } else { [] }
+    added: [Recorded] = if live is some(part) {
+      [Recorded { position: result.position, part }]
+    } else {
+      []
+    }
+
+    result.layers.size == @layers.size + (if was_open { 0 } else { 1 })
+      and result.layers[..latest] == @layers[..latest]
+      and result.layers[latest] == kept + added
+  }
+
   // Nothing that she recorded is lost unless she presses undo.
   claim every recorded: Recorded {
     if @holds(recorded) and switch != :undo { result.holds(recorded) }

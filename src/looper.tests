@@ -10,7 +10,7 @@ fn run(presses: Str, riffs: Str) -> List<Loop> {
     }
 
     riff = riffs.get(bar)?.to_digit(10)
-    current.play_bar(switch, riff.map(number => Part { instrument: :guitar, riff: number }))
+    current = current.after(switch, riff.map(number => Part { instrument: :guitar, riff: number }))
     states.push(current)
   }
 
