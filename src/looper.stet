@@ -85,7 +85,7 @@ fn Loop.play_bar(edit self, switch: Switch?, live: Part?) {
   }
 }
 
-spec fn Loop.holds(self, recorded: Recorded) -> Bool {
+pub spec fn Loop.holds(self, recorded: Recorded) -> Bool {
   any layer in @layers { layer.has(recorded) }
 }
 
@@ -139,6 +139,11 @@ pub fn Loop.after(self, switch: Switch?, live: Part?) -> Loop {
   var next = self
   next.play_bar(switch, live)
   next
+}
+
+// Says that `after` gives `next`. A proof about many bars needs to know that those calls return.
+pub spec fn Loop.leads_to(self, switch: Switch?, live: Part?, next: Loop) -> Bool {
+  @after(switch, live) returns _ and @after(switch, live) == next
 }
 
 pub spec fn Loop.plays(self, part: Part) -> Bool {

@@ -1,4 +1,5 @@
 // What a plan leads to, and whether that's the song.
+import ./looper { Loop }
 import ./song { Song }
 import ./stage { Move, Stage }
 
@@ -8,6 +9,16 @@ pub data Performance {
 }
 
 pub fn Performance.is_win(self) -> Bool { @departure is none }
+
+// The loop at `index` starts empty, and goes through the plan one bar at a time.
+pub spec fn is_played_out(stages: [Stage], plan: [Move], index: Int) -> Bool {
+  stages.size == plan.size
+    and (every stage in stages { 0 <= index < stage.loops.size })
+    and every bar in 0..plan.size {
+      before = if bar == 0 { Loop.new() } else { stages[bar - 1].loops[index] }
+      before.leads_to(plan[bar].switch_on(index), stages[bar].live, stages[bar].loops[index])
+    }
+}
 
 // The plan has a move for each bar of the song.
 pub fn perform(song: Song, plan: [Move]) -> Performance {
@@ -19,6 +30,8 @@ pub fn perform(song: Song, plan: [Move]) -> Performance {
   claim every bar in 1..plan.size {
     result.stages[bar] == result.stages[bar - 1].after(plan[bar])
   }
+
+  claim every index in 0..song.loop_count { is_played_out(result.stages, plan, index) }
 
   // It's judged by its sound alone, so any plan that produces the song wins.
   claim result.is_win()
@@ -32,6 +45,8 @@ pub fn perform(song: Song, plan: [Move]) -> Performance {
   var stages = List<Stage>(), current = Stage.new(song.starts_holding, song.loop_count)
   for done, move in plan {
     invariant stages.size == done
+    invariant current.loops.size == song.loop_count
+    invariant every index in 0..song.loop_count { is_played_out(stages, plan[..done], index) }
     invariant current
       == if done == 0 { Stage.new(song.starts_holding, song.loop_count) } else { stages[done - 1] }
     invariant if done > 0 {

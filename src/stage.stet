@@ -31,6 +31,7 @@ pub type Stage {
 pub fn Stage.new(holding: Instrument, loop_count: Size) -> Stage {
   claim result.holding == holding and result.loops.size == loop_count
   claim every each_loop in result.loops { each_loop.mode is :empty and not each_loop.is_muted }
+  claim every each_loop in result.loops { each_loop == Loop.new() }
 
   Stage { holding, loops: List.filled(loop_count, Loop.new()) }
 }
@@ -44,7 +45,7 @@ pub fn Stage.after(self, move: Move) -> Stage {
   // Every loop moves on by one bar, and a press reaches only the loop that it's for.
   claim result.loops.size == @loops.size
   claim every index in 0..@loops.size {
-    result.loops[index] == @loops[index].after(move.switch_on(index), result.live)
+    @loops[index].leads_to(move.switch_on(index), result.live, result.loops[index])
   }
 
   holding = if move.hands is :pick_up(instrument) { instrument } else { @holding }
