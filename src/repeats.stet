@@ -23,7 +23,6 @@ pub proof fn parts_come_around(song: Song, plan: [Move], index: Size, played: Si
       and performance.stages[played].loops[index].is_listening() {
     stages = performance.stages
     position = stages[played].loops[index].position
-    prove is_played_out(stages, plan, index)
     stays_in_step(stages, plan, index, played, now, Recorded { position, part })
     whole_laps(stages[now].loops[index], position, now - played)
   }
@@ -51,11 +50,7 @@ pub proof fn nothing_else_comes_around(
   if perform(song, plan) returns performance and performance.stages[now].loops[index].plays(part) {
     stages = performance.stages
     position = stages[now].loops[index].position
-    prove is_played_out(stages, plan, index)
     was_played(stages, plan, index, now, Recorded { position, part })
-    played = held_since(stages, index, now, Recorded { position, part })
-    whole_laps(stages[now].loops[index], position, now - played)
-    prove stages[played].live == part and is_due(stages, index, played, now)
   }
 }
 
@@ -78,20 +73,6 @@ spec fn is_in_step(state: Loop, position: Int, age: Int) -> Bool {
     } else {
       state.position == (position + age) % state.length
     }
-}
-
-proof fn keeps_step(
-  state: Loop,
-  next: Loop,
-  switch: Switch?,
-  live: Part?,
-  position: Int,
-  age: Int,
-) {
-  require state.leads_to(switch, live, next),
-    is_in_step(state, position, age),
-    next.mode is not :empty
-  claim is_in_step(next, position, age + 1)
 }
 
 proof fn whole_laps(state: Loop, position: Int, age: Int) {
@@ -117,14 +98,6 @@ proof fn stays_in_step(
 
   if now > played {
     stays_in_step(stages, plan, index, played, now - 1, recorded)
-    keeps_step(
-      stages[now - 1].loops[index],
-      stages[now].loops[index],
-      plan[now].switch_on(index),
-      stages[now].live,
-      recorded.position,
-      now - 1 - played,
-    )
   }
 }
 
@@ -153,13 +126,5 @@ proof fn was_played(stages: [Stage], plan: [Move], index: Size, now: Size, recor
 
   if now > 0 and stages[now - 1].loops[index].holds(recorded) {
     was_played(stages, plan, index, now - 1, recorded)
-    keeps_step(
-      stages[now - 1].loops[index],
-      stages[now].loops[index],
-      plan[now].switch_on(index),
-      stages[now].live,
-      recorded.position,
-      now - 1 - played,
-    )
   }
 }
