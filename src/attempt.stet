@@ -16,45 +16,92 @@ pub type Attempt {
   claim every move in @plan {
     if move.foot is some(press) { press.loop_index < @song.loop_count }
   }
+  // Whatever is done, the song stays the same, and so does the plan for every other bar.
+  claim every method { @differs_only_at(old @bar, old self) }
+
+pub spec fn Attempt.differs_only_at(self, bar: Int, earlier: Attempt) -> Bool {
+  identical(@song, earlier.song)
+    and every other in 0..@plan.size { other == bar or @plan[other] == earlier.plan[other] }
+}
+
+pub spec fn Attempt.is_blank(self) -> Bool {
+  every move in @plan { move.hands is :rest and move.foot is none }
+}
 
 pub fn Attempt.new(take song: Song) -> Attempt {
+  claim identical(result.song, old song) and result.is_blank()
+
   Attempt { plan: List.filled(song.bars.size, Move {}), song }
 }
 
 // This is worked out afresh each time, so stepping back and forth can't leave anything behind.
-pub fn Attempt.performance(self) -> Performance { perform(@song, @plan) }
+pub fn Attempt.performance(self) -> Performance {
+  // This rules out a stale copy, or a performance of only part of the plan.
+  claim result == perform(@song, @plan)
+
+  perform(@song, @plan)
+}
 
 // Stops at either end of the song.
 pub fn Attempt.step_to(edit self, bar: Int) {
   claim @plan == old @plan
+  claim if 0 <= bar < @plan.size { @bar == bar }
 
   @bar = bar.clamp(0, @plan.size - 1)
 }
 
 // Starts a run-through from the top. It ends at the first departure, or else at the last bar.
-pub fn Attempt.start_run(edit self) { (@bar, @is_running) = (0, true) }
+pub fn Attempt.start_run(edit self) {
+  claim @plan == old @plan and @bar == 0 and @is_running
 
-pub fn Attempt.stop_run(edit self) { @is_running = false }
+  (@bar, @is_running) = (0, true)
+}
+
+pub fn Attempt.stop_run(edit self) {
+  claim @plan == old @plan and @bar == old @bar and not @is_running
+
+  @is_running = false
+}
 
 pub fn Attempt.advance_run(edit self) {
+  claim @plan == old @plan
+
   last = @performance().departure else (@plan.size - 1)
   if @bar < last { @bar += 1 }
   @is_running = @bar < last
 }
 
-pub fn Attempt.choose_next_loop(edit self) { @loop_index = (@loop_index + 1) % @song.loop_count }
+pub fn Attempt.choose_next_loop(edit self) {
+  claim @plan == old @plan and @bar == old @bar
+
+  @loop_index = (@loop_index + 1) % @song.loop_count
+}
 
 // Plans this for her hands in the current bar, or takes it back if it's what was planned.
 pub fn Attempt.toggle_hands(edit self, hands: Hands) {
+  claim @bar == old @bar and @plan[@bar].foot == (old @plan)[@bar].foot
+  claim @plan[@bar].hands == if (old @plan)[@bar].hands == hands { :rest } else { hands }
+
   edit move = @plan[@bar]
   move.hands = if move.hands == hands { :rest } else { hands }
 }
 
 // The same for a switch of the chosen loop. It replaces any other press in this bar.
 pub fn Attempt.toggle_switch(edit self, switch: Switch) {
+  claim @bar == old @bar and @plan[@bar].hands == (old @plan)[@bar].hands
+  claim if (old @plan)[@bar].switch_on(old @loop_index) == switch {
+    @plan[@bar].foot is none
+  } else {
+    @plan[@bar].switch_on(old @loop_index) == switch
+  }
+
   press = Press { loop_index: @loop_index, switch }
   edit move = @plan[@bar]
   move.foot = if move.foot == press { none } else { press }
 }
 
-pub fn Attempt.erase_bar(edit self) { @plan[@bar] = Move {} }
+pub fn Attempt.erase_bar(edit self) {
+  claim @bar == old @bar and @plan[@bar].hands is :rest and @plan[@bar].foot is none
+
+  @plan[@bar] = Move {}
+}

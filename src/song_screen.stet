@@ -9,8 +9,12 @@ import ./timeline
 import ./words
 
 pub fn show(edit attempt: Attempt) {
+  // A key changes only the bar that the player is looking at, and nothing during a run-through.
+  claim attempt.differs_only_at(attempt.bar, old attempt)
+  claim if old attempt.is_running { attempt.plan == old attempt.plan }
+
   ui.with_size((columns, rows) => draw(attempt, columns, rows))
-  run_through(edit attempt)
+  if attempt.is_running { return run_through(edit attempt) }
   stepping_keys(edit attempt)
   planning_keys(edit attempt)
 }
@@ -82,11 +86,6 @@ fn key_help(attempt: Attempt) {
 const bar_time = 600ms
 
 fn run_through(edit attempt: Attempt) {
-  if not attempt.is_running {
-    if ui.is_pressed(:char(' ')) { attempt.start_run() }
-    return
-  }
-
   if ui.every("bar", bar_time) { attempt.advance_run() }
 
   // A key only stops the run, since the bar that it was meant for may have just gone by.
@@ -98,6 +97,9 @@ fn run_through(edit attempt: Attempt) {
 }
 
 fn stepping_keys(edit attempt: Attempt) {
+  claim attempt.plan == old attempt.plan
+
+  if ui.is_pressed(:char(' ')) { attempt.start_run() }
   if ui.is_pressed(:left) { attempt.step_to(attempt.bar - 1) }
   if ui.is_pressed(:right) { attempt.step_to(attempt.bar + 1) }
   if ui.is_pressed(:home) { attempt.step_to(0) }
@@ -111,6 +113,8 @@ fn stepping_keys(edit attempt: Attempt) {
 }
 
 fn planning_keys(edit attempt: Attempt) {
+  claim attempt.bar == old attempt.bar and attempt.differs_only_at(attempt.bar, old attempt)
+
   for index, digit in ['1', '2', '3'] {
     if ui.is_pressed(:char(digit)) { attempt.toggle_hands(:play(index + 1)) }
   }

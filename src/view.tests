@@ -158,6 +158,13 @@ test "a key stops a run, and changes nothing" {
   expect screen_after(0, "1,2 {each("x", " ", "q", right)}") == screen_after(0, "1,2{left}")
 }
 
+test "Ctrl-C still quits during a run" {
+  var game = Game.new(), session = ui.Session.new((80, 24))
+  expect press(edit session, edit game, "\r1,2 ").contains("Space stop")
+  _ = press(edit session, edit game, "\x03")
+  expect session.has_quit()
+}
+
 test "the rules and a hint open, take no planning keys, and close" {
   expect screen_after(0, "?").contains("The same key takes it back.")
   expect screen_after(3, "h").contains("Give the bass a layer of its own.")
