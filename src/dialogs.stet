@@ -24,6 +24,10 @@ const rules: List<(Text, Text)> = [
 ]
 
 pub fn show(edit game: Game, dialog: Dialog) {
+  // Only the question about starting over can touch a plan, and only the chosen song's.
+  claim if dialog is not :clear { identical(game.attempts, old game.attempts) }
+  claim game.chosen == old game.chosen and game.differs_only_at(game.chosen, old game)
+
   title = match dialog {
     :rules => "How to play"
     :hint => "Hint"

@@ -11,17 +11,30 @@ pub data Game {
   dialog: Dialog? = none,
 } where chosen < attempts.size
 
+// No song but the one at `index` has been touched.
+pub spec fn Game.differs_only_at(self, index: Int, earlier: Game) -> Bool {
+  @attempts.size == earlier.attempts.size and every other in 0..@attempts.size {
+    other == index or identical(@attempts[other], earlier.attempts[other])
+  }
+}
+
 pub fn Game.new() -> Game { Game { attempts: songs.map(song => Attempt.new(song)) } }
 
 pub fn Game.win_count(self) -> Int { @attempts.count(attempt => attempt.performance().is_win()) }
 
 pub fn Game.start_over(edit self) {
+  claim @chosen == old @chosen and @differs_only_at(@chosen, old self)
+  claim @attempts[@chosen].is_blank()
+  claim identical(@attempts[@chosen].song, (old @attempts)[@chosen].song)
+
   edit attempt = @attempts[@chosen]
   attempt = Attempt.new(copy attempt.song)
 }
 
 // Opens the next song that isn't won yet, or the set list if they all are.
 pub fn Game.move_on(edit self) {
+  claim identical(@attempts, old @attempts)
+
   for ahead in 1..=@attempts.size {
     index = (@chosen + ahead) % @attempts.size
     if not @attempts[index].performance().is_win() {

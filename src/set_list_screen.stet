@@ -7,6 +7,8 @@ import ./look { ink }
 import ./music { Instrument }
 
 pub fn show(edit game: Game) {
+  claim identical(game.attempts, old game.attempts)
+
   ui.column(height: :fill, gap: 1, padding: (2, 1), () => {
     banner()
     ui.text(

@@ -7,6 +7,24 @@ import ./set_list_screen
 import ./song_screen
 
 pub fn show(edit game: Game) {
+  // Whatever is pressed, the songs that the player isn't on keep their plans.
+  claim game.attempts.size == (old game.attempts).size
+  claim every index in 0..game.attempts.size {
+    index == old game.chosen
+      or index == game.chosen
+      or identical(game.attempts[index], (old game.attempts)[index])
+  }
+
+  // A plan is cleared only by y. Otherwise only its current bar changes, and never during a run.
+  claim before Game.start_over { last ui.is_pressed(key) returned true and key == :char('y') }
+  claim if Game.start_over never called {
+    every index, attempt in game.attempts {
+      earlier = (old game.attempts)[index]
+      attempt.differs_only_at(attempt.bar, earlier)
+        and if earlier.is_running { attempt.plan == earlier.plan }
+    }
+  }
+
   ui.column(height: :fill, style: look.backdrop, () => {
     if game.is_song_open { open_song(edit game) } else { set_list_screen.show(edit game) }
     if ui.is_pressed(:char('?')) { game.dialog = :rules }
@@ -15,6 +33,8 @@ pub fn show(edit game: Game) {
 }
 
 fn open_song(edit game: Game) {
+  claim game.differs_only_at(old game.chosen, old game)
+
   song_screen.show(edit game.attempts[game.chosen])
   if ui.is_pressed(:enter) and game.attempts[game.chosen].performance().is_win() { game.move_on() }
   if ui.is_pressed(:char('h')) { game.dialog = :hint }

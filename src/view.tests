@@ -176,6 +176,12 @@ test "a plan is cleared only after y" {
   expect screen_after(0, "r1,2c{each("n", "\r", "\x1b")}") == screen_after(0, "r1,2")
 }
 
+test "clearing one song's plan leaves the songs before and after it" {
+  var game = Game.new(), session = ui.Session.new((80, 24))
+  _ = press(edit session, edit game, "\r1q{down}\r2q{down}\r3q\x1b[A\rcy")
+  expect game.attempts[..3].map(attempt => attempt.plan[0].hands) == [:play(1), :rest, :play(3)]
+}
+
 test "a departure with many faults wraps, and the pedal makes room for it" {
   var game = Game.new(), session = ui.Session.new((40, 24))
   screen = press(edit session, edit game, "{down.repeat(11)}\rr1,2,3,rd,r1,1,1")
