@@ -17,13 +17,20 @@ pub data Tape {
 
 pub fn Tape.is_muted(self) -> Bool { @mute_presses % 2 == 1 }
 
+pub fn Tape.is_open(self) -> Bool { @takes.any(each => each.is_open) }
+
+// Returns which bar of the loop this bar of the song falls on, counting from 1.
+pub fn Tape.place_of(self, bar: Int) -> Int {
+  1 + if @length is some(length) { (bar - @started) % length } else { bar - @started }
+}
+
 fn Tape.press(edit self, switch: Switch, bar: Int) {
   if switch is :mute {
     @mute_presses += 1
   } else if switch is :undo {
     _ = @takes.pop()
     if @takes.is_empty() { @length = none }
-  } else if @takes.any(each => each.is_open) {
+  } else if @is_open() {
     for edit each in @takes { each.is_open = false }
     if @length is none { @length = bar - @started }
   } else {

@@ -1,0 +1,101 @@
+// Draws a plan, and reads the screen back with its colors.
+import sim
+import extra/term_ui as ui
+import extra/tui { Color, Run }
+import ./attempt { Attempt }
+import ./game { Game }
+import ./model
+import ./set_list { songs }
+import ./solutions { solutions }
+import ./stage { Move }
+import ./view
+
+pub fn attempt_at(song_index: Size, plan: [Move]) -> Attempt {
+  var attempt = Attempt.new(songs[song_index])
+  for bar, move in plan {
+    attempt.step_to(bar)
+    attempt.toggle_hands(move.hands)
+    press = move.foot else continue
+    if attempt.loop_index != press.loop_index { attempt.choose_next_loop() }
+    attempt.toggle_switch(press.switch)
+  }
+
+  expect attempt.plan == plan
+  attempt
+}
+
+// Follows the song's winning plan for a while and then goes astray, so any bar may be the first to
+// depart. It's left on a random bar and loop.
+pub fn random_attempt(song_index: Size) -> Attempt {
+  song = songs[song_index]
+  var plan = copy solutions()[song_index]
+  for bar in Sim.below(plan.size + 1)..plan.size {
+    plan[bar] = model.random_move(song.instruments(), song.loop_count)
+  }
+
+  var attempt = attempt_at(song_index, plan)
+  attempt.step_to(plan.size - 1 - Sim.below(plan.size))
+  if Sim.below(2) == 1 { attempt.choose_next_loop() }
+  attempt
+}
+
+// A row of the screen, with a Run for each column. Everything that the game draws is one wide.
+pub type Row = List<Run>
+
+pub fn draw(attempt: Attempt, size: (Int, Int)) -> List<Row> {
+  var game = Game { attempts: [attempt], is_song_open: true }, session = ui.Session.new(size)
+  frame = session.render((edit provider) => with ui.View = edit provider { view.show(edit game) })
+  frame.runs().map(runs => runs.flat_map(run => {
+    run.text.char_list().map(symbol => Run { text: "{symbol}", style: run.style })
+  }))
+}
+
+pub fn text_of(columns: [Run]) -> Text { columns.map(column => column.text).join("") }
+
+// Returns the index of the first row that starts with this text.
+pub fn find_row(rows: [Row], start: Str) -> Size {
+  rows.find_where(row => text_of(row).starts_with(start)) else panic("no row starts with {start}")
+}
+
+// How a cell looks, whatever its width: padding is left out, and a line is cut to one character.
+pub type Cell = blank | ink(Text, Color) | block(Text, Color)
+
+fn cell_of(columns: [Run]) -> Cell {
+  style = columns[0].style
+  expect columns.all(column => column.style == style)
+
+  var text = ""
+  for column in columns {
+    is_more_line = "─╌━".contains(column.text) and text.ends_with(column.text)
+    if not " ▏".contains(column.text) and not is_more_line { text.add(column.text) }
+  }
+
+  if style.reverse { return :block(text, style.color) }
+  if text.is_empty() { :blank } else { :ink(text, style.color) }
+}
+
+// A row's label takes this many columns, with the arrow after it.
+pub const margin = 11
+
+pub fn label_of(row: [Run]) -> Text { text_of(row[..margin - 1]).trim() }
+
+pub fn cell_at(row: [Run], index: Size, width: Size) -> Cell {
+  cell_of(row[margin + index * width..][..width])
+}
+
+// The numbers above a table's cells. `first` and `end` count from 0, and `width` is a cell's.
+pub data Ruler { first: Size, end: Size, width: Size }
+
+// Reads a row of numbers, in which the current one has a background of its own. Expects an arrow on
+// each side where some of the `count` are left out.
+pub fn ruler_of(row: [Run], count: Size) -> Ruler {
+  width = row.count(column => column.style.background != row[0].style.background)
+  is_number =
+    row[margin..].chunks(width).map(chunk => text_of(chunk).bytes.any(byte => byte.is_digit()))
+  digits = text_of(row[margin..][..width]).bytes.filter(byte => byte.is_digit())
+  first = (digits.to_int() else panic("the first cell has no number")) - 1
+  end = first + is_number.count(it_is => it_is)
+  expect end <= count
+  expect text_of(row).contains("‹") == (first > 0) and text_of(row).contains("›") == (end < count)
+  Ruler { first, end, width }
+}
