@@ -1,0 +1,200 @@
+// Presses random keys, and compares the game after each with a plain model of README.md's table.
+import sim
+import extra/term_ui as ui
+import extra/tui { Key }
+import ./game { Dialog, Game }
+import ./looper { Switch }
+import ./model
+import ./music { Instrument }
+import ./screen
+import ./set_list { songs }
+import ./solutions { solutions }
+import ./stage { Hands, Move, Press }
+import ./view
+
+data Sheet { plan: List<Move>, bar: Int, loop_index: Int, is_running: Bool }
+data State { sheets: List<Sheet>, chosen: Int, is_song_open: Bool, dialog: Dialog? }
+
+fn state_of(game: Game) -> State {
+  sheets = game.attempts.map(each => {
+    Sheet {
+      plan: each.plan,
+      bar: each.bar,
+      loop_index: each.loop_index,
+      is_running: each.is_running,
+    }
+  })
+
+  State { sheets, chosen: game.chosen, is_song_open: game.is_song_open, dialog: game.dialog }
+}
+
+fn State.departure(self, index: Int) -> Int? {
+  played = model.play(songs[index].starts_holding, @sheets[index].plan)
+  List.filled_by(played.size, bar => played[bar].sound != songs[index].bars[bar]).find(true)
+}
+
+fn State.press(edit self, key: Key) {
+  if @sheets[@chosen].is_running {
+    @sheets[@chosen].is_running = false
+  } else if @dialog == :clear and key == :char('y') {
+    plan = @sheets[@chosen].plan.map(_ => Move {})
+    (@sheets[@chosen], @dialog) = (Sheet { plan, bar: 0, loop_index: 0, is_running: false }, none)
+  } else if @dialog is not none {
+    if key is :escape | :enter | :char('q' | 'n' | 'h' | '?') { @dialog = none }
+  } else if key == :char('?') {
+    @dialog = :rules
+  } else if @is_song_open {
+    @press_in_song(key)
+  } else {
+    match key {
+      :up => @chosen = max(@chosen - 1, 0)
+      :down => @chosen = min(@chosen + 1, songs.size - 1)
+      :home => @chosen = 0
+      :end => @chosen = songs.size - 1
+      :enter => @is_song_open = true
+      else => {}
+    }
+  }
+}
+
+fn State.press_in_song(edit self, key: Key) {
+  match key {
+    :char('h') => @dialog = :hint
+    :char('c') => @dialog = :clear
+    :escape | :char('q') => @is_song_open = false
+    :enter => if @departure(@chosen) is none {
+      in_turn = List.filled_by(songs.size, ahead => (@chosen + ahead) % songs.size)
+      next = in_turn.first_where(index => @departure(index) is not none)
+      (@chosen, @is_song_open) = (next else @chosen, next is not none)
+    }
+    else => @sheets[@chosen].press(key, @chosen, @departure(@chosen))
+  }
+}
+
+fn Sheet.press(edit self, key: Key, song_index: Int, departure: Int?) {
+  song = songs[song_index]
+  match key {
+    :left => @bar = max(@bar - 1, 0)
+    :right => @bar = min(@bar + 1, @plan.size - 1)
+    :home => @bar = 0
+    :end => @bar = @plan.size - 1
+    :up | :down => @loop_index = song.loop_count - 1 - @loop_index
+    :char('f') => @bar = departure else @bar
+    :char(' ') => (@bar, @is_running) = (0, true)
+    :char('x') | :backspace | :delete => @plan[@bar] = Move {}
+    :char('r') => @stomp(:record)
+    :char('m') => @stomp(:mute)
+    :char('u') => @stomp(:undo)
+    :char('1') => @use_hands(:play(1))
+    :char('2') => @use_hands(:play(2))
+    :char('3') => @use_hands(:play(3))
+    :char(letter) => for instrument in Instrument.all {
+      is_in_song = song.bars.any(sound => sound.any(part => part.instrument == instrument))
+      if is_in_song and instrument.name.starts_with("{letter}") { @use_hands(:pick_up(instrument)) }
+    }
+    else => {}
+  }
+}
+
+fn Sheet.stomp(edit self, switch: Switch) {
+  press = Press { loop_index: @loop_index, switch }
+  @plan[@bar].foot = if @plan[@bar].foot == press { none } else { press }
+}
+
+fn Sheet.use_hands(edit self, hands: Hands) {
+  @plan[@bar].hands = if @plan[@bar].hands == hands { :rest } else { hands }
+}
+
+fn State.wait_a_bar(edit self) {
+  last = @departure(@chosen) else (@sheets[@chosen].plan.size - 1)
+  edit sheet = @sheets[@chosen]
+  if sheet.is_running {
+    sheet.bar = min(sheet.bar + 1, last)
+    sheet.is_running = sheet.bar != last
+  }
+}
+
+// A few of these do nothing anywhere.
+fn all_keys() -> List<Key> {
+  named: List<Key> = [
+    :left,
+    :right,
+    :up,
+    :down,
+    :home,
+    :end,
+    :enter,
+    :escape,
+    :backspace,
+    :delete,
+    :tab,
+  ]
+  named + "123dbgksrmuxf hc?qyn04aR".char_list().map(symbol => Key.char(symbol))
+}
+
+// Most songs start out won, or else random keys would never see what follows a win.
+fn random_game() -> Game {
+  var game = Game.new()
+  for index, plan in solutions() { game.attempts[index] = screen.attempt_at(index, plan) }
+  for _ in 0..Sim.below(6) {
+    index = Sim.below(songs.size)
+    game.attempts[index] = screen.random_attempt(index)
+  }
+
+  game.chosen = Sim.below(songs.size)
+  game
+}
+
+fn render(edit session: ui.Session, edit game: Game) -> Text {
+  session.render((edit provider) => with ui.View = edit provider { view.show(edit game) }).text()
+}
+
+// Presses each key, where none stands for waiting a bar.
+fn check_keys(take game: Game, keys: [Key?]) {
+  var session = ui.Session.new((80, 24)), state = state_of(game)
+  var shown = render(edit session, edit game)
+  for each_key in keys {
+    if each_key is some(key) {
+      session.send_event(:key(key, :plain))
+      if key == :char('q') and not state.is_song_open and state.dialog is none {
+        _ = render(edit session, edit game)
+        expect session.has_quit()
+        return
+      }
+
+      state.press(key)
+    } else {
+      session.advance(600ms)
+      state.wait_a_bar()
+    }
+
+    shown = render(edit session, edit game)
+    expect state_of(game) == state and not session.has_quit()
+  }
+
+  // The screen shows the game as it stands, and keeps nothing of how it got there.
+  var fresh = ui.Session.new((80, 24))
+  expect shown == render(edit fresh, edit game)
+}
+
+test "each key does what the model says, on each screen" {
+  set_time_limit(120s)
+  var game = Game.new()
+  (game.attempts[11], game.chosen) = (screen.attempt_at(11, solutions()[11]), 11)
+  game.attempts[11].step_to(5)
+  opening = each("", "?", "\r", "\r ", "\rh", "\rc", "\r?", "\rx")
+  var keys =
+    opening.char_list().map(symbol => some(if symbol == '\r' { Key.enter } else { :char(symbol) }))
+  check_keys(game, keys + [each(all_keys()), none])
+}
+
+test "random keys do what the model says" (_run: u16) {
+  set_time_limit(120s)
+  keys = List.filled_by(60, _ => match Sim.below(8) {
+    0 => none
+    1 => some(Key.enter)
+    else => sim.one_of(all_keys())
+  })
+
+  check_keys(random_game(), keys)
+}
