@@ -1,6 +1,8 @@
 // looper
 //
 // Runs One Foot on the Looper on the terminal until the player quits.
+must only panic explicitly
+
 import cli
 import io
 import screen_io { ScreenIo }

@@ -13,6 +13,8 @@ const frame_rows = 3  // two borders, and the positions
 
 // Draws the loops side by side.
 pub fn show(loops: [Loop], chosen: Size, rows: Size) {
+  require loops.size <= 2
+
   layer_rows = (rows - frame_rows).clamp(1, most_layer_rows)
   ui.row(height: :fixed(layer_rows + frame_rows), () => {
     for index, state in loops {
@@ -25,6 +27,8 @@ pub fn show(loops: [Loop], chosen: Size, rows: Size) {
 }
 
 fn title(index: Size, state: Loop) -> Text {
+  require index < 2
+
   var facts: List<Text> = [state.mode.name]
   if state.is_muted { facts.push("MUTED") }
   if state.mode is :recording { facts.push("bar {state.length}") }

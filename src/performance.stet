@@ -8,6 +8,13 @@ pub data Performance {
   departure: Size?,     // the first bar that isn't as the song has it
 }
 
+// It has a stage for each of the song's bars, with the song's loops, so the screen can index it.
+pub spec fn Performance.fits(self, song: Song) -> Bool {
+  @stages.size == song.bars.size
+    and (every stage in @stages { stage.loops.size == song.loop_count })
+    and if @departure is some(bar) { bar < @stages.size }
+}
+
 pub fn Performance.is_win(self) -> Bool { @departure is none }
 
 // The loop at `index` starts empty, and goes through the plan one bar at a time.
@@ -25,7 +32,7 @@ pub fn perform(song: Song, plan: [Move]) -> Performance {
   require plan.size == song.bars.size
 
   // Each bar follows from the one before it and its own move, starting from an empty pedal.
-  claim result.stages.size == plan.size
+  claim result.stages.size == plan.size and result.fits(song)
   claim result.stages[0] == Stage.new(song.starts_holding, song.loop_count).after(plan[0])
   claim every bar in 1..plan.size {
     result.stages[bar] == result.stages[bar - 1].after(plan[bar])
@@ -45,6 +52,8 @@ pub fn perform(song: Song, plan: [Move]) -> Performance {
   var stages = List<Stage>(), current = Stage.new(song.starts_holding, song.loop_count)
   for done, move in plan {
     invariant every index in 0..song.loop_count { is_played_out(stages, plan[..done], index) }
+    invariant current.loops.size == song.loop_count
+    invariant every stage in stages { stage.loops.size == song.loop_count }
     invariant current
       == if done == 0 { Stage.new(song.starts_holding, song.loop_count) } else { stages[done - 1] }
     invariant if done > 0 {
@@ -59,6 +68,8 @@ pub fn perform(song: Song, plan: [Move]) -> Performance {
 }
 
 fn first_departure(song: Song, stages: [Stage]) -> Size? {
+  require stages.size == song.bars.size
+
   for bar, wanted in song.bars {
     if stages[bar].sound() != wanted { return bar }
   }

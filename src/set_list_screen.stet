@@ -42,7 +42,9 @@ fn banner() {
 }
 
 // The van gets nearer with each song that's won.
-fn highway(won: Int, total: Int) {
+fn highway(won: Size, total: Size) {
+  require won <= total
+
   stretch = "─ ─ "
   ui.styled_text(
     [

@@ -23,14 +23,14 @@ pub fn Song.instruments(self) -> List<Instrument> {
 // letter, a space, and then a riff or a dot for each bar. Scores are constants, so a mistake in one
 // stops the build.
 pub fn score(lines: [Str]) -> List<Sound> {
+  if lines.is_empty() or lines[0].size < 2 { panic("a score has no bars") }
   var bars = List.filled(lines[0].size - 2, Sound())
   for line in lines {
+    if line.size != bars.size + 2 { panic("a score's lines differ in length") }
     instrument = Instrument.all.first_where(each => each.letter == Char(line[0]))
       else panic("no instrument has that letter")
-    riffs = line[2..]
-    if riffs.size != bars.size { panic("a score's lines differ in length") }
 
-    for bar, symbol in riffs.bytes {
+    for bar, symbol in line.bytes[2..] {
       if symbol == '.' { continue }
       riff = Riff.of(Int(symbol) - Int('0')) else panic("that isn't a riff")
       bars[bar].add(Part { instrument, riff })

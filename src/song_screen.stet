@@ -48,6 +48,8 @@ fn draw(attempt: Attempt, columns: Size, rows: Size) {
 }
 
 fn verdict(attempt: Attempt, performance: Performance) {
+  proved require performance.fits(attempt.song)
+
   if performance.departure is some(bar) {
     fault = words.departure(bar, attempt.song.bars[bar], performance.stages[bar].sound())
     ui.text("✗ {fault}", style: ink(look.red))

@@ -16,6 +16,8 @@ const widest_bar = 7
 pub fn height(song: Song) -> Int { 1 + 2 * song.instruments().size + 1 + song.loop_count }
 
 pub fn show(attempt: Attempt, performance: Performance, columns: Size) {
+  proved require performance.fits(attempt.song)
+
   bars = attempt.song.bars
   stages = performance.stages
   room = look.room_for_cells(columns)

@@ -4,10 +4,17 @@ import ./looper { Loop, Switch }
 import ./music { Sound }
 import ./stage { Stage }
 
-pub fn loop_name(index: Size) -> Char { Char(u8(Int('A') + index)) }
+pub fn loop_name(index: Size) -> Char {
+  require index < 2
+
+  Char(u8(Int('A') + index))
+}
 
 // Says what she does in the current bar.
 pub fn narration(attempt: Attempt, stages: [Stage]) -> Text {
+  proved require stages.size == attempt.plan.size
+  proved require every stage in stages { stage.loops.size == attempt.song.loop_count }
+
   move = attempt.plan[attempt.bar]
   stage = stages[attempt.bar]
   instrument = stage.holding.name
