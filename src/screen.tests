@@ -43,7 +43,11 @@ pub fn random_attempt(song_index: Size) -> Attempt {
 pub type Row = List<Run>
 
 pub fn draw(attempt: Attempt, size: (Int, Int)) -> List<Row> {
-  var game = Game { attempts: [attempt], is_song_open: true }, session = ui.Session.new(size)
+  draw_game(Game { attempts: [attempt], is_song_open: true }, size)
+}
+
+pub fn draw_game(take game: Game, size: (Int, Int)) -> List<Row> {
+  var session = ui.Session.new(size)
   frame = session.render((edit provider) => with ui.View = edit provider { view.show(edit game) })
   frame.runs().map(runs => runs.flat_map(run => {
     run.text.char_list().map(symbol => Run { text: "{symbol}", style: run.style })

@@ -1,0 +1,39 @@
+import ./screen
+import ./solutions { solutions }
+
+// Returns the screen's rows, with single spaces, when these songs are won.
+fn set_list_with(won: [Size]) -> List<Text> {
+  var game = Game.new()
+  for index in won {
+    game.attempts[index] = screen.attempt_at(index, solutions()[index])
+  }
+
+  screen.draw_game(game, (80, 24)).map(row => screen.text_of(row).words().list().join(" "))
+}
+
+test "the set list describes each song, and stars just the ones that are won" {
+  rows = set_list_with([1, 5])
+  top = rows.find_where(row => row.contains("Soundcheck")) else panic("there's no list")
+  expect rows[top..][..12] == [
+    "1 Soundcheck 8 bars 1 loop Guitar Sax",
+    "★ 2 Bumper to Bumper 12 bars 1 loop Drums Bass Guitar",
+    "3 Tunnel 12 bars 1 loop Keys Sax",
+    "4 Exit Only 14 bars 1 loop Drums Bass Guitar",
+    "5 Low Clearance 16 bars 1 loop Drums Bass Keys",
+    "★ 6 Two Lanes 16 bars 2 loops Drums Bass Keys",
+    "7 Carpool 18 bars 1 loop Drums Bass Keys Sax",
+    "8 Rear-View Mirror 18 bars 2 loops Drums Guitar Sax",
+    "9 Slip Road 18 bars 1 loop Drums Bass Guitar Keys",
+    "10 Detour 20 bars 2 loops Drums Bass Guitar Sax",
+    "11 Dead Stop 20 bars 2 loops Drums Bass Guitar",
+    "12 Headlights 22 bars 2 loops Drums Bass Keys Sax",
+  ]
+}
+
+test "the van gets nearer with each win, and arrives only with the last" {
+  count = each(0, 1, 11, 12)
+  rows = set_list_with(List.filled_by(count, index => index))
+  (behind, ahead) = ("─ ─ ".repeat(count), "─ ─ ".repeat(12 - count))
+  expect rows.has("{behind}VAN {ahead}⚑ {count} of 12 covered")
+  expect rows.any(row => row.contains("The band bursts in")) == (count == 12)
+}
