@@ -1,4 +1,5 @@
 import ./notation { plan_of }
+import ./screen
 import ./set_list { songs }
 import ./song { score }
 
@@ -21,6 +22,30 @@ test "each kind of move is put into words" {
     "In bar 7 she rests at the sax, and undoes layer 2 of loop A.",
     "In bar 8 she rests at the sax, and presses undo, leaving loop A empty.",
   ]
+}
+
+test "the words name the loop that's pressed, with its own length and layers" {
+  plan = plan_of(["1...............", "..m.............", "r..rrrrru......."])
+  var attempt = screen.attempt_at(5, plan), lines = List<Text>()
+  attempt.choose_next_loop()  // The keys are now on loop A, but the bars keep their own presses.
+  for bar in [0, 3, 6, 7, 8] {
+    attempt.step_to(bar)
+    lines.push(narration(attempt, attempt.performance().stages))
+  }
+
+  expect lines == [
+    "In bar 1 she plays drums riff 1, and starts recording loop B.",
+    "In bar 4 she rests at the drums, and closes loop B at 3 bars.",
+    "In bar 7 she rests at the drums, and opens layer 3 of loop B.",
+    "In bar 8 she rests at the drums, and closes layer 3 of loop B.",
+    "In bar 9 she rests at the drums, and undoes layer 3 of loop B.",
+  ]
+}
+
+test "a departure names every fault, and no part that's right" {
+  bars = score(["s 13", "k 22", "g 1.", "b 3.", "d .2", "d .1"])
+  expect departure(0, bars[0], bars[1])
+    == "Bar 1 is missing Bass 3 + Guitar 1 + Sax 1, and shouldn't have Drums 1 + Drums 2 + Sax 3."
 }
 
 test "a departure names what's missing and what's extra" {
