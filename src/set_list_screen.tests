@@ -1,11 +1,14 @@
 import ./screen
 import ./solutions { solutions }
 
-// Returns the screen's rows, with single spaces, when these songs are won.
+// Returns the screen's rows, with single spaces, when these songs are won. The others' plans are
+// right until their last bar.
 fn set_list_with(won: [Size]) -> List<Text> {
   var game = Game.new()
-  for index in won {
-    game.attempts[index] = screen.attempt_at(index, solutions()[index])
+  for index, plan in solutions() {
+    var attempt = screen.attempt_at(index, plan)
+    if not won.has(index) { attempt.toggle_hands(:pick_up(attempt.song.starts_holding)) }
+    game.attempts[index] = attempt
   }
 
   screen.draw_game(game, (80, 24)).map(row => screen.text_of(row).words().list().join(" "))
@@ -36,4 +39,13 @@ test "the van gets nearer with each win, and arrives only with the last" {
   (behind, ahead) = ("─ ─ ".repeat(count), "─ ─ ".repeat(12 - count))
   expect rows.has("{behind}VAN {ahead}⚑ {count} of 12 covered")
   expect rows.any(row => row.contains("The band bursts in")) == (count == 12)
+}
+
+test "a song's instruments are listed in their own colors" {
+  rows = screen.draw_game(Game.new(), (80, 24))
+  row = rows[screen.find_row(rows, "     12  Headlights")]
+  for instrument in [Instrument.drums, :bass, :keys, :sax] {
+    colored = row.filter(column => column.style.color == look.instrument_color(instrument))
+    expect screen.text_of(colored).trim() == instrument.title
+  }
 }

@@ -87,6 +87,11 @@ test "layers that don't fit share a row, so nothing that's recorded is hidden" {
     == ["▼1 Nothing is recorded.", "Layer 4 d1", "Layer 3 k3", "1 to 2 k1k2"]
 }
 
+test "a taller screen gives more layers a row of their own" {
+  shown = pedal_rows(screen_after(11, "r1,r,r2,r,r3,rd,r1", size: (80, 30)))
+  expect shown[1..] == ["Layer 4 d1", "Layer 3 k3", "Layer 2 k2", "Layer 1 k1"]
+}
+
 test "a long loop scrolls to keep its position in view" {
   expect pedal_rows(screen_after(11, "r{end}"))[0] == "‹ 17 18 19 20 21 ▼22 Nothing is recorded."
 }
@@ -154,6 +159,13 @@ test "Space runs from the top to the first departure, or to the end" {
   expect bars_of_run("r1,2,rs,,1,1,2,3", 9) == [1, 2, 3, 4, 5, 6, 7, 8, 8]
 }
 
+test "a run stays on a bar for its full time" {
+  var game = Game.new(), session = ui.Session.new((80, 24))
+  _ = press(edit session, edit game, "\r1,2 ")
+  session.advance(599ms)
+  expect render(edit session, edit game).contains("In bar 1 she")
+}
+
 test "a key stops a run, and changes nothing" {
   expect screen_after(0, "1,2 {each("x", " ", "q", right)}") == screen_after(0, "1,2{left}")
 }
@@ -169,6 +181,22 @@ test "the rules and a hint open, take no planning keys, and close" {
   expect screen_after(0, "?").contains("The same key takes it back.")
   expect screen_after(3, "h").contains("Give the bass a layer of its own.")
   expect screen_after(0, "1{each("?", "h")}2r,y\x1b") == screen_after(0, "1")
+}
+
+test "each song shows its own hint in full" {
+  index = each(0..songs.size)
+
+  // The box is 56 columns wide, in the middle of 80.
+  inside = screen_after(index, "h")
+    .lines()
+    .map(line => line.pad_end(80).char_list()[13..67].map(symbol => "{symbol}").join(""))
+  expect rows(inside.join(" "))[0].contains(songs[index].hint)
+}
+
+test "the keys that are listed are the ones that the song can use" {
+  expect rows(screen_after(0, ""))[22] == "1 2 3 play g s pick up r record/layer m mute u undo"
+  expect rows(screen_after(11, ""))[22]
+    == "1 2 3 play d b k s pick up r record/layer m mute u undo ↑↓ loop"
 }
 
 test "a plan is cleared only after y" {
