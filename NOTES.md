@@ -17,6 +17,10 @@ SPEC.md is a brief, so these were decided here. The owner may want them otherwis
 5. Any plan that produces the song wins. Any other is marked at the first bar that departs from it.
 6. Every song on the set list can be won.
 7. The loops that I see at a bar are the ones that my plan leads to, however I stepped there.
+8. A planning key changes only the bar that I'm on. Stepping and a run-through change no plan.
+9. Nothing that I do in one song changes another's plan, and a plan is cleared only after I say yes.
+10. The timeline shows every part that's heard, each instrument has its own colors, and each loop's
+    row and panel show that loop.
 
 ## Other rules that a player would notice
 - She walks on holding the instrument that opens the song.
@@ -29,6 +33,8 @@ SPEC.md is a brief, so these were decided here. The owner may want them otherwis
 - Mute is independent of the other switches: a muted loop still records, and stays muted when emptied.
 - Loops may still be playing or recording when the song ends.
 - A song counts as covered for as long as its plan wins, so editing a winning plan can lose the star.
-- Enter on a won song opens the next one that isn't won.
-- A run-through stops at the first departure. A key pressed during one only stops it.
+- Enter on a won song opens the next one that isn't won, or the set list if they all are.
+- Clearing a plan also goes back to bar 1 and loop A.
+- A run-through stops at the first departure. A key pressed during one only stops it, unless
+  Ctrl is held, so Ctrl-C still quits.
 - When a loop's layers don't all fit on the screen, the oldest share a row.

@@ -30,19 +30,41 @@ press one switch, which acts on the bar's first beat.
 To win the first song, press Enter, and then `r 1 → 2 → r s → → 1 → 1 → 2 → 3`.
 
 ## What's proved
+The pedal, for any song and plan:
 - She plays only the instrument that she's holding, and a press reaches only its own loop. A move's
   type has room for just one instrument and one switch.
 - A loop grows by a bar for each bar of recording. Once it's closed, it keeps that length and moves
   on by one position in each bar, muted or not, until undo empties it.
 - Undo removes the latest layer and leaves the others. Nothing else erases anything, and nothing
   gets into a loop unless she plays it while a layer is open.
+- What she plays into a loop is heard again after each whole lap, if that loop isn't muted then and
+  she hasn't pressed its undo since. A loop never plays anything else, or at any other time.
 - What's heard is exactly what she plays, with what the unmuted loops hold at their positions.
 - A plan wins exactly when every bar sounds as the song has it. Otherwise the departure that's found
-  is the first.
+  is the first. Both come from the plan as it stands, whichever bar you're on.
+
+Your plans, whatever is pressed:
+- A planning key changes only the current bar. Stepping, choosing a loop and a run-through leave
+  the plan as it was, and so does a planning key that's pressed during a run.
+- Planning her hands leaves that bar's switch alone, and planning a switch leaves her hands alone.
+- A plan is cleared only by y. That empties the chosen song's plan, and touches no other.
+
+And no index, conversion or arithmetic in the game's own code can panic, but for the one count below.
+
+These proofs stop at the screen. They say what a key can't change, and a game that ignored every key
+would keep them too. They take the term_ui library's word for which key was pressed.
 
 ## What's only tested
 - Every song can be won, from the keyboard. The plans are in src/solutions.tests, so don't look.
 - The pedal agrees with a separate model of the rules, on random plans.
-- Reading the scores, what each key does, and all that's drawn, including where the ✗ goes.
-- The game doesn't panic, on random keys at random screen sizes. Indexes and arithmetic that the
-  compiler couldn't prove are checked at run time.
+- What each key does, and where a run-through stops. Each key is compared with a model on each
+  screen, and so are random runs of keys.
+- All that's drawn. Each cell of the timeline and of the loops' panels, with its color and the ✗, is
+  compared with the model on random plans and screen sizes. The sentences, hints and set list have
+  examples.
+- Reading the scores, and putting the terminal back on the way out.
+- The game as a whole, with its libraries, doesn't panic on random keys at random screen sizes.
+
+## What's checked as it runs
+- That a loop's count of bars doesn't overflow, which would take a song of 2^56 bars.
+- That a score is well formed. Scores are read during the build, so a bad one stops that.
