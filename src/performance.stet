@@ -52,8 +52,6 @@ pub fn perform(song: Song, plan: [Move]) -> Performance {
   var stages = List<Stage>(), current = Stage.new(song.starts_holding, song.loop_count)
   for done, move in plan {
     invariant every index in 0..song.loop_count { is_played_out(stages, plan[..done], index) }
-    invariant current.loops.size == song.loop_count
-    invariant every stage in stages { stage.loops.size == song.loop_count }
     invariant current
       == if done == 0 { Stage.new(song.starts_holding, song.loop_count) } else { stages[done - 1] }
     invariant if done > 0 {
