@@ -46,8 +46,7 @@ The pedal, for any song and plan:
 Your plans, whatever is pressed:
 - A planning key changes only the current bar. Stepping, choosing a loop and a run-through leave
   the plan as it was, and so does a planning key that's pressed during a run.
-- Planning her hands leaves that bar's switch alone, and planning a switch leaves her hands alone.
-- A plan is cleared only by y. That empties the chosen song's plan, and touches no other.
+- A plan is cleared only after y. Clearing empties the chosen song's plan, and touches no other.
 
 And no index, conversion or arithmetic in the game's own code can panic, but for the one count below.
 
