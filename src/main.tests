@@ -43,3 +43,21 @@ test "it says so if there's no terminal" {
   Terminal.attached = false
   expect main() == 1 and Log.lines.any(line => line.contains("can't use the terminal"))
 }
+
+test "Alt-x during a run doesn't erase a bar" {
+  run_as_written()
+  Stdin.after(1s, "\r1 ")
+  Stdin.after(1200ms, "\x1bx")
+  Stdin.after(2s, "\x03")
+  var game = Game.new()
+  _ = run_on_screen(edit game)
+  expect game.attempts[0].plan[0].hands == :play(1)
+}
+
+test "Alt-q in a song doesn't quit" {
+  run_as_written()
+  Stdin.after(1s, "\r1")
+  Stdin.after(2s, "\x1bq")
+  Stdin.after(3s, "\x03")
+  expect main() == 130
+}
