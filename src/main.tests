@@ -2,6 +2,9 @@
 import sockets { FakeSignals }
 import system { FakeEnv, FakeLog, FakeStdin, FakeStdout }
 import unix { FakeTerminal }
+import ./game { Dialog }
+import ./screen
+import ./solutions { solutions }
 
 with Env = FakeEnv.new(),
   Log = FakeLog.new(),
@@ -60,4 +63,34 @@ test "Alt-q in a song doesn't quit" {
   Stdin.after(2s, "\x1bq")
   Stdin.after(3s, "\x03")
   expect main() == 130
+}
+
+// The game has no use for Alt, so whichever key it's held with, the most that it does is stop a
+// run.
+test "a key with Alt is one keystroke, which changes nothing on any screen" {
+  set_time_limit(120s)
+  run_as_written()
+  var game = Game.new()
+  (game.attempts[11], game.chosen) = (screen.attempt_at(11, solutions()[11]), 11)
+  screens: List<(Bool, Bool, Dialog?)> = [
+    (false, false, none),
+    (false, false, :rules),
+    (true, false, none),
+    (true, true, none),
+    (true, false, :rules),
+    (true, false, :hint),
+    (true, false, :clear),
+  ]
+  (is_song_open, is_running, dialog) = each(screens)
+  (game.is_song_open, game.dialog) = (is_song_open, dialog)
+  game.attempts[11].step_to(0)
+  expected = copy game
+  if is_running { game.attempts[11].start_run() }
+
+  // These are Enter, Backspace and all that can be typed.
+  keys = [u8('\r'), 127] + List.filled_by(95, index => u8(32 + index))
+  Stdin.after(100ms, [27, each(keys)])
+  Stdin.after(400ms, "\x03")
+  expect run_on_screen(edit game) is :interrupted
+  expect game == expected
 }
