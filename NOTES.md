@@ -37,4 +37,6 @@ SPEC.md is a brief, so these were decided here. The owner may want them otherwis
 - Clearing a plan also goes back to bar 1 and loop A.
 - A run-through stops at the first departure. A key pressed during one only stops it, unless
   Ctrl is held, so Ctrl-C still quits.
+- A key with Alt does nothing but stop a run. Esc with another key less than 50 ms behind it counts
+  as one, since a terminal sends them alike.
 - When a loop's layers don't all fit on the screen, the oldest share a row.

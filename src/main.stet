@@ -17,8 +17,8 @@ data Options is cli.Cli {}
 // How long the program has to finish after a signal such as SIGTERM.
 const time_to_stop = 5s
 
-// The game has no Alt keys, so Esc and a quick second key are two keys.
-const options = ui.Options { uses_alt: false, uses_mouse: false }
+// The game has no Alt keys, but has to read them as such, or each would act as Esc and then a key.
+const options = ui.Options { uses_alt: true, uses_mouse: false }
 
 // Takes over the terminal, runs the view until it ends, and then puts the terminal back.
 fn run_on_screen(edit game: Game) -> ui.Ending {

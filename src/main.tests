@@ -24,7 +24,8 @@ test "q quits, and the terminal is put back" {
 
 test "Esc and a quick second key are two keys" {
   run_as_written()
-  Stdin.after(1s, "\r\x1bq")
+  Stdin.after(1s, "\r\x1b")
+  Stdin.after(1100ms, "q")
   Stdin.after(2s, "\x03")
   expect main() == 0
 }

@@ -12,7 +12,8 @@ fn render(edit session: ui.Session, edit game: Game) -> Text {
   session.render((edit provider) => with ui.View = edit provider { show(edit game) }).text()
 }
 
-// Types these keys, and returns the text on the screen. A comma stands for the right arrow.
+// Types these keys, and returns the text on the screen. A comma stands for the right arrow,
+// and Esc is always a key of its own, as if there were a pause after it.
 fn press(edit session: ui.Session, edit game: Game, keys: Str) -> Text {
   session.send_keys(keys.replace(",", right), uses_alt: false)
   render(edit session, edit game)
