@@ -171,6 +171,10 @@ test "a key stops a run, and changes nothing" {
   expect screen_after(0, "1,2 {each("x", " ", "q", right)}") == screen_after(0, "1,2{left}")
 }
 
+test "Ctrl-Shift-Right doesn't stop a run" {
+  expect screen_after(0, "1,2 \x1b[1;6C").contains("Space stop")
+}
+
 test "Ctrl-C still quits during a run" {
   var game = Game.new(), session = ui.Session.new((80, 24))
   expect press(edit session, edit game, "\r1,2 ").contains("Space stop")
