@@ -1,7 +1,7 @@
 // Presses random keys, and compares the game after each with a plain model of README.md's table.
 import sim
 import extra/term_ui as ui
-import extra/tui { Key }
+import extra/tui { Key, Mods }
 import ./game { Dialog, Game }
 import ./looper { Switch }
 import ./model
@@ -177,15 +177,43 @@ fn check_keys(take game: Game, keys: [Key?]) {
   expect shown == render(edit fresh, edit game)
 }
 
-test "each key does what the model says, on each screen" {
-  set_time_limit(120s)
+// The last song is chosen. It's won, and left on a bar that has a move for her hands and her foot.
+fn game_in_progress() -> Game {
   var game = Game.new()
   (game.attempts[11], game.chosen) = (screen.attempt_at(11, solutions()[11]), 11)
   game.attempts[11].step_to(5)
-  opening = each("", "?", "\r", "\r ", "\rh", "\rc", "\r?", "\rx")
+  game
+}
+
+// The keys that lead from there to each screen.
+const openings: List<Text> = ["", "?", "\r", "\r ", "\rh", "\rc", "\r?", "\rx"]
+
+test "each key does what the model says, on each screen" {
+  set_time_limit(120s)
+  opening = each(openings)
   var keys =
     opening.char_list().map(symbol => some(if symbol == '\r' { Key.enter } else { :char(symbol) }))
-  check_keys(game, keys + [each(all_keys()), none])
+  check_keys(game_in_progress(), keys + [each(all_keys()), none])
+}
+
+test "a key with modifiers does nothing, but for stopping a run if Ctrl isn't among them" {
+  set_time_limit(120s)
+  var opened = game_in_progress(), session = ui.Session.new((80, 24))
+  session.send_keys(each(openings))
+  _ = render(edit session, edit opened)
+
+  mods = each(Mods.all.filter(held => held is not :plain))
+  var expected = state_of(opened)
+  if not mods.has_ctrl { expected.sheets[expected.chosen].is_running = false }
+
+  for key in all_keys() {
+    if key == :char('c') and mods is :ctrl { continue }  // That quits, and has its own tests.
+    var game = copy opened
+    _ = render(edit session, edit game)
+    session.send_event(:key(key, mods))
+    _ = render(edit session, edit game)
+    expect state_of(game) == expected and not session.has_quit()
+  }
 }
 
 test "random keys do what the model says" (_run: u16) {
