@@ -92,7 +92,7 @@ fn run_through(edit attempt: Attempt) {
 
   // A key only stops the run, since the bar that it was meant for may have just gone by.
   ui.intercept_keys(event => {
-    if event is :key(_, :ctrl) { return false }
+    if event is :key(_, mods) and mods.has_ctrl { return false }
     attempt.stop_run()
     true
   })
