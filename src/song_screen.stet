@@ -1,12 +1,22 @@
 // The screen on which one song is planned, and its keys.
 import extra/term_ui as ui
-import extra/tui { Run, Style }
+import extra/tui { Key, Run, Style }
 import ./attempt { Attempt }
 import ./look { ink }
 import ./pedal_view
 import ./performance { Performance }
 import ./timeline
 import ./words
+
+pub spec fn no_planning_key_was_pressed() -> Bool {
+  every ui.is_pressed(key) returned is_down { not (is_down and is_planning_key(key)) }
+}
+
+spec fn is_planning_key(key: Key) -> Bool {
+  key is :char('1' | '2' | '3' | 'd' | 'b' | 'g' | 'k' | 's' | 'r' | 'm' | 'u' | 'x')
+    | :backspace
+    | :delete
+}
 
 pub fn show(edit attempt: Attempt) {
   // A key changes only the bar that the player is looking at, and nothing during a run-through.

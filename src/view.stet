@@ -15,14 +15,27 @@ pub fn show(edit game: Game) {
       or identical(game.attempts[index], (old game.attempts)[index])
   }
 
-  // A plan is cleared only by y. Otherwise only its current bar changes, and never during a run.
-  claim before Game.start_over { last ui.is_pressed(key) returned true and key == :char('y') }
+  // A plan is cleared only by a plain y, in answer to the question that c asks.
+  claim before Game.start_over {
+    last ui.is_pressed(key, mods) returned true and key == :char('y') and mods is :plain
+  }
+
+  claim before Game.start_over {
+    old game.dialog == :clear or ui.is_pressed(:char('c')) returned true
+  }
+
+  // Otherwise only its current bar changes, and never during a run.
   claim if Game.start_over never called {
     every index, attempt in game.attempts {
       earlier = (old game.attempts)[index]
       attempt.differs_only_at(attempt.bar, earlier)
         and if earlier.is_running { attempt.plan == earlier.plan }
     }
+  }
+
+  // Any other key, such as an arrow, Enter or Esc, leaves every plan as it was.
+  claim if Game.start_over never called and song_screen.no_planning_key_was_pressed() {
+    every index, attempt in game.attempts { attempt.plan == (old game.attempts)[index].plan }
   }
 
   ui.column(height: :fill, style: look.backdrop, () => {
