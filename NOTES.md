@@ -8,6 +8,12 @@ SPEC.md is a brief, so these were decided here. The owner may want them otherwis
 - **Are record and layer one switch or two?** Here they're one, as on most real pedals.
 - **Should progress be saved?** SPEC.md doesn't ask for it, so the game touches no file. Plans last
   until you quit, and every song is open from the start.
+- **Should quitting ask first?** Here it doesn't, though clearing one plan does. Since q also leaves
+  a song, pressing it twice there, or holding it, quits and loses every plan.
+- **Should it work in 16 colors, as with TERM=xterm or TERM=linux?** Here it needs 256, or none. In
+  16, gray marks in the current bar vanish, and instruments share colors with each other and the ✗.
+- **Should it say when the screen is under 80 by 24?** Here it draws what fits. At 80 by 20, the
+  last song's loops show their titles and none of their contents, with no sign that more is there.
 
 ## Rules that must always hold
 1. She plays at most one instrument, the one she's holding, and presses at most one switch in a bar.
@@ -17,7 +23,7 @@ SPEC.md is a brief, so these were decided here. The owner may want them otherwis
 5. Any plan that produces the song wins. Any other is marked at the first bar that departs from it.
 6. Every song on the set list can be won.
 7. The loops that I see at a bar are the ones that my plan leads to, however I stepped there.
-8. A planning key changes only the bar that I'm on. Stepping and a run-through change no plan.
+8. Only a planning key edits a plan, and only in the bar that I'm on. A run-through changes nothing.
 9. Nothing that I do in one song changes another's plan, and a plan is cleared only after I say yes.
 10. The timeline shows every part that's heard, each instrument has its own colors, and each loop's
     row and panel show that loop.
@@ -31,6 +37,8 @@ SPEC.md is a brief, so these were decided here. The owner may want them otherwis
 - Undo drops an open layer too, and counts a layer that has nothing in it. Undoing the only layer
   empties the loop, which can then take a new length. On an empty loop it does nothing. There's no redo.
 - Mute is independent of the other switches: a muted loop still records, and stays muted when emptied.
+- A second move for her hands in one bar replaces the first. So does a second switch, even on the
+  other loop, and taking it back doesn't restore the first. Backspace and Delete erase, as x does.
 - Loops may still be playing or recording when the song ends.
 - A song counts as covered for as long as its plan wins, so editing a winning plan can lose the star.
 - Enter on a won song opens the next one that isn't won, or the set list if they all are.

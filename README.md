@@ -7,7 +7,8 @@ matches the song's colored bars. The first bar that departs from the song is mar
     stet build
     tmp/main
 
-It's laid out for 80 by 24 or larger, in 256 colors. Nothing is saved when you quit.
+It's laid out for 80 by 24 or larger, in 256 colors. Nothing is saved when you quit. On a
+terminal with only 16 colors some marks can't be seen, so set NO_COLOR=1 there.
 
 ## How to play
 In each bar she plays one riff, rests, or spends the bar picking up another instrument. She can also
@@ -44,20 +45,21 @@ The pedal, for any song and plan:
   is the first. Both come from the plan as it stands, whichever bar you're on.
 
 Your plans, whatever is pressed:
-- A planning key changes only the current bar. Stepping, choosing a loop and a run-through leave
-  the plan as it was, and so does a planning key that's pressed during a run.
-- A plan is cleared only after y. Clearing empties the chosen song's plan, and touches no other.
+- A plan is cleared only by y, after c has asked. Clearing empties the chosen song's plan, and
+  touches no other.
+- Otherwise only a planning key changes a plan: a riff, an instrument, a switch or erase. It changes
+  only the current bar, and nothing during a run-through.
 
 And no index, conversion or arithmetic in the game's own code can panic, but for the one count below.
 
 These proofs stop at the screen. They say what a key can't change, and a game that ignored every key
-would keep them too. They take the term_ui library's word for which key was pressed.
+would keep them too. Reading the keys from the terminal is only tested.
 
 ## What's only tested
 - Every song can be won, from the keyboard. The plans are in src/solutions.tests, so don't look.
 - The pedal agrees with a separate model of the rules, on random plans.
 - What each key does, and where a run-through stops. Each key is compared with a model on each
-  screen, and so are random runs of keys.
+  screen, and so are random runs of keys. With Alt or Ctrl held, no key changes a plan.
 - All that's drawn. Each cell of the timeline and of the loops' panels, with its color and the ✗, is
   compared with the model on random plans and screen sizes. The sentences, hints and set list have
   examples.
