@@ -45,15 +45,15 @@ The pedal, for any song and plan:
   is the first. Both come from the plan as it stands, whichever bar you're on.
 
 Your plans, whatever is pressed:
-- A plan is cleared only by y, after c has asked. Clearing empties the chosen song's plan, and
-  touches no other.
+- A plan is cleared only by y, in answer to "Start over?". Clearing empties the chosen song's plan,
+  and touches no other.
 - Otherwise only a planning key changes a plan: a riff, an instrument, a switch or erase. It changes
   only the current bar, and nothing during a run-through.
 
 And no index, conversion or arithmetic in the game's own code can panic, but for the one count below.
 
 These proofs stop at the screen. They say what a key can't change, and a game that ignored every key
-would keep them too. Reading the keys from the terminal is only tested.
+would keep them too. They take the term_ui library's word for which key was pressed, one at a time.
 
 ## What's only tested
 - Every song can be won, from the keyboard. The plans are in src/solutions.tests, so don't look.
