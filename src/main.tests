@@ -22,6 +22,13 @@ test "q quits, and the terminal is put back" {
   expect Stdout.out.contains("Soundcheck")
 }
 
+test "one q too many doesn't end a game that has a plan" {
+  run_as_written()
+  Stdin.after(1s, "\r1qq")
+  Stdin.after(2s, "\x03")
+  expect main() == 130
+}
+
 test "Esc and a quick second key are two keys" {
   run_as_written()
   Stdin.after(1s, "\r\x1b")
