@@ -11,6 +11,9 @@ import extra/term_ui as ui
 import ./game { Game }
 import ./view
 
+// The claims of view.show say when the game may quit, so nothing else gets to.
+claim never uses ui.quit except [view.show]
+
 // One Foot on the Looper: a silent puzzle about covering for a whole band with a loop pedal.
 data Options is cli.Cli {}
 

@@ -38,6 +38,13 @@ pub fn show(edit game: Game) {
     every index, attempt in game.attempts { attempt.plan == (old game.attempts)[index].plan }
   }
 
+  // Quitting loses every plan, so it takes a plain y unless there's nothing to lose.
+  claim before ui.quit {
+    (last ui.is_pressed(key, mods) returned true and key == :char('y') and mods is :plain)
+      or (song_screen.no_planning_key_was_pressed()
+        and every attempt in old game.attempts { attempt.is_blank() })
+  }
+
   ui.column(height: :fill, style: look.backdrop, () => {
     if game.is_song_open { open_song(edit game) } else { set_list_screen.show(edit game) }
     if ui.is_pressed(:char('?')) { game.dialog = :rules }
