@@ -8,8 +8,6 @@ SPEC.md is a brief, so these were decided here. The owner may want them otherwis
 - **Are record and layer one switch or two?** Here they're one, as on most real pedals.
 - **Should progress be saved?** SPEC.md doesn't ask for it, so the game touches no file. Plans last
   until you quit, and every song is open from the start.
-- **Should quitting ask first?** Here it doesn't, though clearing one plan does. Since q also leaves
-  a song, pressing it twice there, or holding it, quits and loses every plan.
 - **Should it work in 16 colors, as with TERM=xterm or TERM=linux?** Here it needs 256, or none. In
   16, gray marks in the current bar vanish, and instruments share colors with each other and the ✗.
 - **Should it say when the screen is under 80 by 24?** Here it draws what fits. At 80 by 20, the
@@ -27,6 +25,8 @@ SPEC.md is a brief, so these were decided here. The owner may want them otherwis
 9. Nothing that I do in one song changes another's plan, and a plan is cleared only after I say yes.
 10. The timeline shows every part that's heard, each instrument has its own colors, and each loop's
     row and panel show that loop.
+11. While I have a plan, no key but Ctrl-C ends the game until I've answered y to "Quit?". Staying
+    leaves every plan as it was.
 
 ## Other rules that a player would notice
 - She walks on holding the instrument that opens the song.
@@ -43,6 +43,9 @@ SPEC.md is a brief, so these were decided here. The owner may want them otherwis
 - A song counts as covered for as long as its plan wins, so editing a winning plan can lose the star.
 - Enter on a won song opens the next one that isn't won, or the set list if they all are.
 - Clearing a plan also goes back to bar 1 and loop A.
+- q on the set list asks "Quit?" if any plan has a move in it, for hands or foot, won or not, and
+  otherwise quits at once. Only Esc, n and Enter close that box, so holding q comes to rest there.
+- Ctrl-C and signals end the game at once, on every screen. Ctrl-C gives status 130, and quitting 0.
 - A run-through stops at the first departure. A key pressed during one only stops it, unless
   Ctrl is held, so Ctrl-C still quits.
 - A key with Alt does nothing but stop a run. Esc with another key less than 50 ms behind it counts

@@ -26,7 +26,7 @@ press one switch, which acts on the bar's first beat.
 | x, c | Erase this bar, or clear the whole plan. Pressing a move's key again also takes it back. |
 | Space, f | Run through the plan from the top, or go straight to the ✗. |
 | h, ? | Show the song's hint, or the rules. |
-| Esc or q | Go back to the set list, where q quits. |
+| Esc or q | Go back to the set list, where q quits. It asks first if you have a plan. |
 
 To win the first song, press Enter, and then `r 1 → 2 → r s → → 1 → 1 → 2 → 3`.
 

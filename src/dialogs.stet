@@ -1,4 +1,4 @@
-// The boxes that open over a screen: the rules, a song's hint, and the question before a wipe.
+// The boxes that open over a screen: the rules, a hint, and the questions before plans are lost.
 import extra/term_ui as ui
 import extra/tui { Key, Style }
 import ./game { Dialog, Game }
@@ -32,6 +32,7 @@ pub fn show(edit game: Game, dialog: Dialog) {
     :rules => "How to play"
     :hint => "Hint"
     :clear => "Start over?"
+    :quit => "Quit?"
   }
 
   ui.dialog(dialog.name, title, width: :fixed(if dialog is :rules { 76 } else { 56 }), () => {
@@ -45,15 +46,20 @@ pub fn show(edit game: Game, dialog: Dialog) {
         look.key_row([("Esc", "close")])
       }
       :clear => ask_to_clear(edit game)
+      :quit => ask_to_quit()
     })
 
-    for key in closing_keys {
+    for key in closing_keys(dialog) {
       if ui.is_pressed(key) { game.dialog = none }
     }
   })
 }
 
-const closing_keys: List<Key> = [:escape, :enter, :char('q'), :char('n'), :char('h'), :char('?')]
+// "Quit?" stays open at q, so that holding that key comes to rest there.
+fn closing_keys(dialog: Dialog) -> List<Key> {
+  keys: List<Key> = [:escape, :enter, :char('n')]
+  if dialog is :quit { keys } else { keys + [:char('q'), :char('h'), :char('?')] }
+}
 
 fn show_rule(topic: Str, rule: Str) {
   ui.row(() => {
@@ -69,4 +75,10 @@ fn ask_to_clear(edit game: Game) {
     game.start_over()
     game.dialog = none
   }
+}
+
+fn ask_to_quit() {
+  ui.text("Your plans will be lost.")
+  look.key_row([("y", "quit"), ("Esc", "stay")])
+  if ui.is_pressed(:char('y')) { ui.quit() }
 }

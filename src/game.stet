@@ -1,8 +1,9 @@
 // The whole evening: a plan for every song, and which one is on the screen.
 import ./attempt { Attempt }
 import ./set_list { songs }
+import ./stage { Move }
 
-pub type Dialog = rules | hint | clear
+pub type Dialog = rules | hint | clear | quit
 
 pub data Game {
   attempts: List<Attempt>,
@@ -21,6 +22,13 @@ pub spec fn Game.differs_only_at(self, index: Int, earlier: Game) -> Bool {
 pub fn Game.new() -> Game { Game { attempts: songs.map(song => Attempt.new(song)) } }
 
 pub fn Game.win_count(self) -> Int { @attempts.count(attempt => attempt.performance().is_win()) }
+
+// Whether any song's plan has a move in it, won or not.
+pub fn Game.has_plan(self) -> Bool {
+  claim result == not every attempt in @attempts { attempt.is_blank() }
+
+  @attempts.any(attempt => attempt.plan.any(move => move != Move {}))
+}
 
 pub fn Game.start_over(edit self) {
   claim @chosen == old @chosen and @differs_only_at(@chosen, old self)

@@ -33,12 +33,21 @@ fn State.departure(self, index: Int) -> Int? {
   List.filled_by(played.size, bar => played[bar].sound != songs[index].bars[bar]).find(true)
 }
 
+fn State.quits_at(self, key: Key) -> Bool {
+  if @dialog is some(dialog) { return dialog is :quit and key == :char('y') }
+  moves = @sheets.flat_map(sheet => sheet.plan)
+  is_blank = moves.all(move => move.hands is :rest and move.foot is none)
+  key == :char('q') and not @is_song_open and is_blank
+}
+
 fn State.press(edit self, key: Key) {
   if @sheets[@chosen].is_running {
     @sheets[@chosen].is_running = false
   } else if @dialog == :clear and key == :char('y') {
     plan = @sheets[@chosen].plan.map(_ => Move {})
     (@sheets[@chosen], @dialog) = (Sheet { plan, bar: 0, loop_index: 0, is_running: false }, none)
+  } else if @dialog == :quit {
+    if key is :escape | :enter | :char('n') { @dialog = none }
   } else if @dialog is not none {
     if key is :escape | :enter | :char('q' | 'n' | 'h' | '?') { @dialog = none }
   } else if key == :char('?') {
@@ -52,6 +61,7 @@ fn State.press(edit self, key: Key) {
       :home => @chosen = 0
       :end => @chosen = songs.size - 1
       :enter => @is_song_open = true
+      :char('q') => @dialog = :quit
       else => {}
     }
   }
@@ -156,7 +166,7 @@ fn check_keys(take game: Game, keys: [Key?]) {
   for each_key in keys {
     if each_key is some(key) {
       session.send_event(:key(key, :plain))
-      if key == :char('q') and not state.is_song_open and state.dialog is none {
+      if state.quits_at(key) {
         _ = render(edit session, edit game)
         expect session.has_quit()
         return
@@ -186,7 +196,7 @@ fn game_in_progress() -> Game {
 }
 
 // The keys that lead from there to each screen.
-const openings: List<Text> = ["", "?", "\r", "\r ", "\rh", "\rc", "\r?", "\rx"]
+const openings: List<Text> = ["", "?", "q", "\r", "\r ", "\rh", "\rc", "\r?", "\rx"]
 
 test "each key does what the model says, on each screen" {
   set_time_limit(120s)

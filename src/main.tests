@@ -29,6 +29,13 @@ test "one q too many doesn't end a game that has a plan" {
   expect main() == 130
 }
 
+test "y quits when it's asked for, and the terminal is put back" {
+  run_as_written()
+  Stdin.after(1s, "\r1qqy")
+  Stdin.after(2s, "\x03")
+  expect main() == 0 and Terminal.mode is :normal
+}
+
 test "Esc and a quick second key are two keys" {
   run_as_written()
   Stdin.after(1s, "\r\x1b")
@@ -37,14 +44,18 @@ test "Esc and a quick second key are two keys" {
   expect main() == 0
 }
 
-test "Ctrl-C isn't a success" {
+// The keys that lead to each screen. All but the first leave a plan to lose.
+const openings: List<Text> = ["", "\r1", "\r1 ", "\r1?", "\r1h", "\r1c", "\r1q", "\r1qq"]
+
+test "Ctrl-C ends the game on every screen, and isn't a success" {
   run_as_written()
-  Stdin.after(1s, "\x03")
+  Stdin.after(1s, "{each(openings)}\x03")
   expect main() == 130
 }
 
-test "the terminal is put back after SIGTERM" {
+test "the terminal is put back after SIGTERM, on every screen" {
   run_as_written()  // If the signal were lost, the program would rightly keep running.
+  Stdin.after(500ms, each(openings))
   Signals.after(1s, :term)
   _ = main()
   expect Terminal.mode is :normal and Signals.exit_signal == :term
@@ -83,6 +94,7 @@ test "a key with Alt is one keystroke, which changes nothing on any screen" {
   screens: List<(Bool, Bool, Dialog?)> = [
     (false, false, none),
     (false, false, :rules),
+    (false, false, :quit),
     (true, false, none),
     (true, true, none),
     (true, false, :rules),

@@ -26,7 +26,9 @@ pub fn show(edit game: Game) {
 
   look.key_row([("↑↓", "choose"), ("Enter", "take the stage"), ("?", "how to play"), ("q", "quit")])
   if ui.is_pressed(:enter) { game.is_song_open = true }
-  if ui.is_pressed(:char('q')) { ui.quit() }
+  if ui.is_pressed(:char('q')) {
+    if game.has_plan() { game.dialog = :quit } else { ui.quit() }
+  }
 }
 
 fn banner() {

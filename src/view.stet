@@ -38,9 +38,12 @@ pub fn show(edit game: Game) {
     every index, attempt in game.attempts { attempt.plan == (old game.attempts)[index].plan }
   }
 
-  // Quitting loses every plan, so it takes a plain y unless there's nothing to lose.
+  // Quitting takes a plain y in answer to the question that q asks, unless every plan is blank.
   claim before ui.quit {
-    (last ui.is_pressed(key, mods) returned true and key == :char('y') and mods is :plain)
+    (last ui.is_pressed(key, mods) returned true
+        and key == :char('y')
+        and mods is :plain
+        and (old game.dialog == :quit or ui.is_pressed(:char('q')) returned true))
       or (song_screen.no_planning_key_was_pressed()
         and every attempt in old game.attempts { attempt.is_blank() })
   }

@@ -6,6 +6,7 @@ import ./stage { Move }
 const left = "\x1b[D"
 const right = "\x1b[C"
 const down = "\x1b[B"
+const home = "\x1b[H"
 const end = "\x1b[F"
 
 fn render(edit session: ui.Session, edit game: Game) -> Text {
@@ -213,6 +214,38 @@ test "clearing one song's plan leaves the songs before and after it" {
   var game = Game.new(), session = ui.Session.new((80, 24))
   _ = press(edit session, edit game, "\r1q{down}\r2q{down}\r3q\x1b[A\rcy")
   expect game.attempts[..3].map(attempt => attempt.plan[0].hands) == [:play(1), :rest, :play(3)]
+}
+
+test "holding q comes to rest at the question, and the win is still there after staying" {
+  var game = Game.new(), session = ui.Session.new((80, 24))
+  set_list = press(edit session, edit game, "\rr1,2,rs,,1,1,2,3q")
+  expect set_list.contains("★  1  Soundcheck")
+
+  asked = press(edit session, edit game, "q".repeat(each(19, 20)))
+  expect asked.contains("╭ Quit? ─") and asked.contains("Your plans will be lost.")
+  expect asked.contains("y quit  Esc stay")
+  expect press(edit session, edit game, each("\r", "n", "\x1b")) == set_list
+  expect not session.has_quit()
+
+  _ = press(edit session, edit game, "qy")
+  expect session.has_quit()
+}
+
+test "one press in another song's last bar is worth asking about, and only a plain y answers" {
+  var game = Game.new(), session = ui.Session.new((80, 24))
+  _ = press(edit session, edit game, "{end}\r{end}mq{home}q")
+  session.send_keys("\x1by\x19")  // Alt-y and Ctrl-Y
+  expect render(edit session, edit game).contains("Quit?") and not session.has_quit()
+  expect game.chosen == 0
+
+  reopened = press(edit session, edit game, "n{end}\r")
+  expect reopened.contains("In bar 22 she") and reopened.contains("mutes loop A")
+}
+
+test "q quits at once if every plan is blank, however it got that way" {
+  var game = Game.new(), session = ui.Session.new((80, 24))
+  _ = press(edit session, edit game, each("q", "\r11qq", "\r1cyqq", "\r,mxqq"))
+  expect session.has_quit()
 }
 
 test "a departure with many faults wraps, and the pedal makes room for it" {
