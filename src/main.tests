@@ -2,8 +2,9 @@
 import sockets { FakeSignals }
 import system { FakeEnv, FakeLog, FakeStdin, FakeStdout }
 import unix { FakeTerminal }
+import extra/tui { Color }
 import ./game { Dialog }
-import ./screen
+import ./screen { Row }
 import ./solutions { solutions }
 
 with Env = FakeEnv.new(),
@@ -113,4 +114,50 @@ test "a key with Alt is one keystroke, which changes nothing on any screen" {
   Stdin.after(400ms, "\x03")
   expect run_on_screen(edit game) is :interrupted
   expect game == expected
+}
+
+// Runs the game under this TERM, and reads back what an emulator makes of its output.
+fn shown_on(term: Str, take game: Game) -> List<Row> {
+  Env.vars["TERM"] = term
+  Stdout.out = []
+  Stdin.after(100ms, "\x03")
+  _ = run_on_screen(edit game)
+
+  var pane = tui.Pane.new(80, 24, 0)
+  output = copy Stdout.out
+  _ = pane.push(output.cut_bytes("\x1b[?1049l").0)  // That's where it leaves the full screen.
+  screen.rows_of(pane.frame(0))
+}
+
+fn song_on(term: Str, index: Size) -> List<Row> {
+  shown_on(term, Game { ..Game.new(), chosen: index, is_song_open: true })
+}
+
+test "in 16 colors, the loops' dots can be seen in the current bar" {
+  run_as_written()
+  rows = song_on(each("xterm", "linux", "screen"), 11)
+  for row in rows[screen.find_row(rows, " ▸ Loop A")..][..2] {
+    dot = row[screen.margin + 1]
+    expect dot.text == "·" and dot.style.color != dot.style.background
+  }
+}
+
+// Returns the colors of the blocks in the row that starts with this label.
+fn block_colors(rows: [Row], label: Str) -> List<Color> {
+  var colors = List<Color>()
+  for cell in rows[screen.find_row(rows, " {label} ")] {
+    if cell.style.reverse { colors.push_unique(cell.style.color) }
+  }
+
+  expect not colors.is_empty()
+  colors
+}
+
+test "in 16 colors, a song's instruments share no color with each other or the ✗" {
+  run_as_written()
+  (index, letters) = each((11, "d b k s"), (8, "d b g k"), (0, "g s"))
+  rows = song_on("xterm", index)
+  var colors = block_colors(rows, "Bar")
+  for letter in letters.words() { colors += block_colors(rows, letter) }
+  expect colors.all(color => colors.count(other => other == color) == 1)
 }

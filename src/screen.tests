@@ -1,7 +1,7 @@
 // Draws a plan, and reads the screen back with its colors.
 import sim
 import extra/term_ui as ui
-import extra/tui { Color, Run }
+import extra/tui { Color, Frame, Run }
 import ./attempt { Attempt }
 import ./game { Game }
 import ./model
@@ -48,7 +48,10 @@ pub fn draw(attempt: Attempt, size: (Int, Int)) -> List<Row> {
 
 pub fn draw_game(take game: Game, size: (Int, Int)) -> List<Row> {
   var session = ui.Session.new(size)
-  frame = session.render((edit provider) => with ui.View = edit provider { view.show(edit game) })
+  rows_of(session.render((edit provider) => with ui.View = edit provider { view.show(edit game) }))
+}
+
+pub fn rows_of(frame: Frame) -> List<Row> {
   frame.runs().map(runs => runs.flat_map(run => {
     run.text.char_list().map(symbol => Run { text: "{symbol}", style: run.style })
   }))
