@@ -1,10 +1,14 @@
 // These tests run the real main on a fake terminal. Time is simulated, so waiting takes no time.
+import sim
 import sockets { FakeSignals }
 import system { FakeEnv, FakeLog, FakeStdin, FakeStdout }
 import unix { FakeTerminal }
 import extra/tui { Color }
 import ./game { Dialog }
+import ./look
+import ./music { Instrument, Part }
 import ./screen { Row }
+import ./set_list { songs }
 import ./solutions { solutions }
 
 with Env = FakeEnv.new(),
@@ -85,6 +89,18 @@ test "Alt-q in a song doesn't quit" {
   expect main() == 130
 }
 
+// Whether a song is open, whether it's being run through, and the box that's over it.
+const screens: List<(Bool, Bool, Dialog?)> = [
+  (false, false, none),
+  (false, false, :rules),
+  (false, false, :quit),
+  (true, false, none),
+  (true, true, none),
+  (true, false, :rules),
+  (true, false, :hint),
+  (true, false, :clear),
+]
+
 // The game has no use for Alt, so whichever key it's held with, the most that it does is stop a
 // run.
 test "a key with Alt is one keystroke, which changes nothing on any screen" {
@@ -92,16 +108,6 @@ test "a key with Alt is one keystroke, which changes nothing on any screen" {
   run_as_written()
   var game = Game.new()
   (game.attempts[11], game.chosen) = (screen.attempt_at(11, solutions()[11]), 11)
-  screens: List<(Bool, Bool, Dialog?)> = [
-    (false, false, none),
-    (false, false, :rules),
-    (false, false, :quit),
-    (true, false, none),
-    (true, true, none),
-    (true, false, :rules),
-    (true, false, :hint),
-    (true, false, :clear),
-  ]
   (is_song_open, is_running, dialog) = each(screens)
   (game.is_song_open, game.dialog) = (is_song_open, dialog)
   game.attempts[11].step_to(0)
@@ -160,4 +166,53 @@ test "in 16 colors, a song's instruments share no color with each other or the �
   var colors = block_colors(rows, "Bar")
   for letter in letters.words() { colors += block_colors(rows, letter) }
   expect colors.all(color => colors.count(other => other == color) == 1)
+}
+
+// Returns the instrument that has this color in 256 colors, as the timeline's tests check.
+fn instrument_with(color: Color) -> Instrument? {
+  Instrument.all.first_where(instrument => {
+    [1, 2, 3].any(riff => look.part_color(Part { instrument, riff }) == color)
+  })
+}
+
+// Some terminals show a bright color just as they do its dark one, so those count as the same.
+fn hue(color: Color) -> Color {
+  dark: [Color; 8] = [:black, :red, :green, :yellow, :blue, :magenta, :cyan, :white]
+  if color is :numbered(number) { dark[number - 8] } else { color }
+}
+
+// The screen in 256 colors says what each cell stands for.
+test "in 16 colors as in 256, every mark shows, and no instrument looks like another or the ✗" (
+  _run: u16,
+) {
+  set_time_limit(120s)
+  run_as_written()
+  (is_song_open, is_running, dialog) = each(screens)
+  var game = Game { ..Game.new(), chosen: Sim.below(songs.size), is_song_open, dialog }
+  game.attempts[game.chosen] = screen.random_attempt(game.chosen)
+  if is_running { game.attempts[game.chosen].start_run() }
+
+  in_256 = shown_on("xterm-256color", game).flat_map(row => row)
+  in_16 = shown_on(sim.one_of(["xterm", "linux", "screen"]), game).flat_map(row => row)
+  expect screen.text_of(in_16) == screen.text_of(in_256)
+
+  var meanings = List<(Text, Color)>()
+  for index, cell in in_16 {
+    (full, reduced) = (in_256[index].style, cell.style)
+    for style in [full, reduced] {
+      expect style.color != style.background or style.color is :usual
+    }
+
+    // The current bar keeps the block on its number, and its own background.
+    expect reduced.reverse == full.reverse
+    expect (reduced.background == in_16[0].style.background)
+      == (full.background == in_256[0].style.background or full.reverse)
+
+    if full.color == look.red { meanings.push_unique(("✗", hue(reduced.color))) }
+    if instrument_with(full.color) is some(instrument) {
+      meanings.push_unique((instrument.title, hue(reduced.color)))
+    }
+  }
+
+  for (_, color) in meanings { expect meanings.filter(other => other.1 == color) is [_] }
 }
