@@ -8,8 +8,6 @@ SPEC.md is a brief, so these were decided here. The owner may want them otherwis
 - **Are record and layer one switch or two?** Here they're one, as on most real pedals.
 - **Should progress be saved?** SPEC.md doesn't ask for it, so the game touches no file. Plans last
   until you quit, and every song is open from the start.
-- **Should it work in 16 colors, as with TERM=xterm or TERM=linux?** Here it needs 256, or none. In
-  16, gray marks in the current bar vanish, and instruments share colors with each other and the ✗.
 - **Should it say when the screen is under 80 by 24?** Here it draws what fits. At 80 by 20, the
   last song's loops show their titles and none of their contents, with no sign that more is there.
 
@@ -27,6 +25,7 @@ SPEC.md is a brief, so these were decided here. The owner may want them otherwis
     row and panel show that loop.
 11. While I have a plan, no key but Ctrl-C ends the game until I've answered y to "Quit?". Staying
     leaves every plan as it was.
+12. In 16 colors as in 256, I can see every mark, and no instrument looks like another or like the ✗.
 
 ## Other rules that a player would notice
 - She walks on holding the instrument that opens the song.
@@ -51,3 +50,5 @@ SPEC.md is a brief, so these were decided here. The owner may want them otherwis
 - A key with Alt does nothing but stop a run. Esc with another key less than 50 ms behind it counts
   as one, since a terminal sends them alike.
 - When a loop's layers don't all fit on the screen, the oldest share a row.
+- In 16 colors an instrument's riffs share one color: drums cyan, bass blue, guitar green, keys
+  magenta and sax yellow. The current bar keeps its gray background, and gray marks in it turn white.

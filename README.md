@@ -7,8 +7,7 @@ matches the song's colored bars. The first bar that departs from the song is mar
     stet build
     tmp/main
 
-It's laid out for 80 by 24 or larger, in 256 colors. Nothing is saved when you quit. On a
-terminal with only 16 colors some marks can't be seen, so set NO_COLOR=1 there.
+It's laid out for 80 by 24 or larger, in 256 colors, 16 or none. Nothing is saved when you quit.
 
 ## How to play
 In each bar she plays one riff, rests, or spends the bar picking up another instrument. She can also

@@ -1,7 +1,22 @@
 // The colors, and the small pieces that the screen's rows are made of.
+import colors { ColorSupport }
 import extra/term_ui as ui
 import extra/tui { Color, Run, Style }
 import ./music { Instrument, Part }
+
+// How many colors the terminal has. In 16, term_ui rounds each of the game's to the nearest, so
+// those that would run together there are replaced.
+pub port Palette {
+  has_only_16() -> Bool
+}
+
+pub data TerminalPalette { support: ColorSupport }
+
+pub TerminalPalette is Palette {
+  fn has_only_16(self) -> Bool { @support is :ansi16 }
+}
+
+default Palette = TerminalPalette { support: :ansi256 }
 
 // The game paints its own dark stage, so that its colors read the same in any terminal theme.
 pub const backdrop = Style { color: :numbered(252), background: :numbered(233) }
@@ -20,9 +35,23 @@ table shades(instrument: Instrument) -> [u8; 3] {
   :sax    => [178, 220, 229]
 }
 
-pub fn instrument_color(instrument: Instrument) -> Color { :numbered(shades(instrument)[1]) }
+// 16 colors have just six hues, and red is for the ✗.
+table hue(instrument: Instrument) -> u8 {
+  :drums  => 14  // cyan
+  :bass   => 12  // blue
+  :guitar => 10  // green
+  :keys   => 13  // magenta
+  :sax    => 11  // yellow
+}
 
-pub fn part_color(part: Part) -> Color { :numbered(shades(part.instrument)[part.riff - 1]) }
+pub fn instrument_color(instrument: Instrument) -> Color {
+  part_color(Part { instrument, riff: 2 })
+}
+
+pub fn part_color(part: Part) -> Color {
+  if Palette.has_only_16() { return :numbered(hue(part.instrument)) }
+  :numbered(shades(part.instrument)[part.riff - 1])
+}
 
 pub fn ink(color: Color) -> Style { Style { color } }
 
@@ -60,6 +89,12 @@ const label_width = 10
 // Leaves out the label, and an arrow on each side.
 pub fn room_for_cells(columns: Size) -> Int { columns - label_width - 2 }
 
+// In 16 colors the spotlight is the same gray as the marks, so they take the color of the text.
+fn in_spotlight(style: Style) -> Style {
+  color = if style.color == gray and Palette.has_only_16() { backdrop.color } else { style.color }
+  Style { ..style, color, background: spotlight }
+}
+
 // Draws a label and the cells that are in the window, with an arrow where some are left out.
 pub fn row(title: Str, color: Color, shown: Window, cell: fn(Size) -> Run) {
   var runs: List<Run> = [
@@ -68,7 +103,7 @@ pub fn row(title: Str, color: Color, shown: Window, cell: fn(Size) -> Run) {
   ]
   for index in shown.first..shown.end {
     var run = cell(index)
-    if index == shown.focus and not run.style.reverse { run.style.background = spotlight }
+    if index == shown.focus and not run.style.reverse { run.style = in_spotlight(run.style) }
     runs.push(run)
   }
 

@@ -9,6 +9,7 @@ import screen_io { ScreenIo }
 import terminal
 import extra/term_ui as ui
 import ./game { Game }
+import ./look
 import ./view
 
 // The claims of view.show say when the game may quit, so nothing else gets to.
@@ -26,8 +27,9 @@ const options = ui.Options { uses_alt: true, uses_mouse: false }
 // Takes over the terminal, runs the view until it ends, and then puts the terminal back.
 fn run_on_screen(edit game: Game) -> ui.Ending {
   (ending, received) = terminal.full_screen(time_to_stop, screen => with ScreenIo = screen.io() {
-    ui.run(edit game, options, (edit draft, edit provider) => with ui.View = edit provider {
-      view.show(edit draft)
+    palette = look.TerminalPalette { support: ScreenIo.palette() }
+    ui.run(edit game, options, (edit draft, edit provider) => {
+      with ui.View = edit provider, look.Palette = palette { view.show(edit draft) }
     })
   })
 
