@@ -287,3 +287,9 @@ test "stepping anywhere and back shows the same bar as before" (steps: List<Bool
   wander = steps.first_items(20).map(is_forward => if is_forward { right } else { left }).join("")
   expect screen_after(1, "{keys}{wander}{end}{left.repeat(4)}") == screen_after(1, keys)
 }
+
+test "a window that has no room for the last song's layers says that it's too small" {
+  shown = screen_after(11, keys_for(solutions()[11]) + left.repeat(7), size: (80, 20))
+  expect shown.contains("In bar 15 she") and not shown.contains("Layer 1")
+  expect shown.lines()[0] == "Too small: needs 80 by 24"
+}
