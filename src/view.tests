@@ -293,3 +293,36 @@ test "a window that has no room for the last song's layers says that it's too sm
   expect shown.contains("In bar 15 she") and not shown.contains("Layer 1")
   expect shown.lines()[0] == "Too small: needs 80 by 24"
 }
+
+// The keys that lead to each screen, and to each box over it.
+const openings: List<Text> = ["", "?", "\r1qq", "\r", "\r1,2 ", "\r?", "\rh", "\rc"]
+
+// Starts at the first size, and is resized to each of the others.
+fn check_notice(opening: Str, sizes: [(Int, Int)]) {
+  var game = Game.new(), session = ui.Session.new(sizes[0])
+  _ = press(edit session, edit game, opening)
+  opened = copy game
+  for (columns, lines) in sizes {
+    session.resize((columns, lines))
+    shown = render(edit session, edit game)
+    if columns >= 80 and lines >= 24 {
+      expect not shown.contains("Too small")
+    } else {
+      expect shown.lines()[0] == "Too small: needs 80 by 24".first_bytes(columns).trim_end()
+    }
+
+    expect game == opened
+  }
+}
+
+test "one row or one column too few brings the notice, on every screen" {
+  check_notice(each(openings), [(80, 23), (80, 24), (79, 24), (80, 24), (25, 2), (24, 1), (1, 1)])
+}
+
+test "the top row is the notice exactly while the window is under 80 by 24" (
+  first: (Columns, Rows),
+  second: (Columns, Rows),
+) {
+  set_time_limit(120s)
+  check_notice(each(openings), [first, second, first])
+}
