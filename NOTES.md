@@ -8,8 +8,6 @@ SPEC.md is a brief, so these were decided here. The owner may want them otherwis
 - **Are record and layer one switch or two?** Here they're one, as on most real pedals.
 - **Should progress be saved?** SPEC.md doesn't ask for it, so the game touches no file. Plans last
   until you quit, and every song is open from the start.
-- **Should it say when the screen is under 80 by 24?** Here it draws what fits. At 80 by 20, the
-  last song's loops show their titles and none of their contents, with no sign that more is there.
 
 ## Rules that must always hold
 1. She plays at most one instrument, the one she's holding, and presses at most one switch in a bar.
@@ -26,6 +24,7 @@ SPEC.md is a brief, so these were decided here. The owner may want them otherwis
 11. While I have a plan, no key but Ctrl-C ends the game until I've answered y to "Quit?". Staying
     leaves every plan as it was.
 12. In 16 colors as in 256, I can see every mark, and no instrument looks like another or like the ✗.
+13. I'm told that the window is too small exactly when it's under 80 by 24.
 
 ## Other rules that a player would notice
 - She walks on holding the instrument that opens the song.
@@ -52,3 +51,5 @@ SPEC.md is a brief, so these were decided here. The owner may want them otherwis
 - When a loop's layers don't all fit on the screen, the oldest share a row.
 - In 16 colors an instrument's riffs share one color: drums cyan, bass blue, guitar green, keys
   magenta and sax yellow. The current bar keeps its gray background, and gray marks in it turn white.
+- Under 80 columns or under 24 rows, the top row of every screen reads "Too small: needs 80 by 24",
+  or as much as fits, even over a box. The rest draws what fits, and keys and runs work as usual.

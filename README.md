@@ -7,7 +7,8 @@ matches the song's colored bars. The first bar that departs from the song is mar
     stet build
     tmp/main
 
-It's laid out for 80 by 24 or larger, in 256 colors, 16 or none. Nothing is saved when you quit.
+It's laid out for 80 by 24 or larger, and says so in a smaller window. It works in 256 colors, 16 or
+none. Nothing is saved when you quit.
 
 ## How to play
 In each bar she plays one riff, rests, or spends the bar picking up another instrument. She can also

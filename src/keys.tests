@@ -161,7 +161,8 @@ fn render(edit session: ui.Session, edit game: Game) -> Text {
 
 // Presses each key, where none stands for waiting a bar.
 fn check_keys(take game: Game, keys: [Key?]) {
-  var session = ui.Session.new((80, 24)), state = state_of(game)
+  size = each((80, 24), (79, 20))  // The second is too small, which makes no difference to keys.
+  var session = ui.Session.new(size), state = state_of(game)
   var shown = render(edit session, edit game)
   for each_key in keys {
     if each_key is some(key) {
@@ -182,8 +183,10 @@ fn check_keys(take game: Game, keys: [Key?]) {
     expect state_of(game) == state and not session.has_quit()
   }
 
-  // The screen shows the game as it stands, and keeps nothing of how it got there.
-  var fresh = ui.Session.new((80, 24))
+  // The screen shows the game as it stands, and keeps nothing of how it got there, but for how far
+  // a set list that doesn't fit has scrolled.
+  if size.1 < 24 and not state.is_song_open { return }
+  var fresh = ui.Session.new(size)
   expect shown == render(edit fresh, edit game)
 }
 

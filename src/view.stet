@@ -48,10 +48,26 @@ pub fn show(edit game: Game) {
         and every attempt in old game.attempts { attempt.is_blank() })
   }
 
-  ui.column(height: :fill, style: look.backdrop, () => {
-    if game.is_song_open { open_song(edit game) } else { set_list_screen.show(edit game) }
-    if ui.is_pressed(:char('?')) { game.dialog = :rules }
-    if game.dialog is some(dialog) { dialogs.show(edit game, dialog) }
+  ui.with_size((columns, rows) => {
+    ui.column(height: :fill, style: look.backdrop, () => {
+      if game.is_song_open { open_song(edit game) } else { set_list_screen.show(edit game) }
+      if ui.is_pressed(:char('?')) { game.dialog = :rules }
+      if game.dialog is some(dialog) { dialogs.show(edit game, dialog) }
+    })
+
+    // This comes last, so that it covers a box too.
+    if columns < needed_columns or rows < needed_rows { too_small_notice(columns) }
+  })
+}
+
+const needed_columns = 80
+const needed_rows = 24
+
+// It's on a canvas, since a label that didn't fit would lose a letter to an ellipsis.
+fn too_small_notice(columns: Size) {
+  notice = "Too small: needs {needed_columns} by {needed_rows}".pad_end(columns)
+  ui.overlay(:top_left, width: :fixed(columns), height: :fixed(1), () => {
+    ui.canvas((edit frame) => frame.put(0, 0, notice, look.block(look.backdrop.color)))
   })
 }
 

@@ -326,3 +326,26 @@ test "the top row is the notice exactly while the window is under 80 by 24" (
   set_time_limit(120s)
   check_notice(each(openings), [first, second, first])
 }
+
+test "a song can be won and run through under the notice, and a resize loses nothing" {
+  var game = Game.new(), session = ui.Session.new((80, 20))
+  won = press(edit session, edit game, "\rr1,2,rs,,1,1,2,3")
+  expect won.starts_with("Too small") and won.contains("That's the song!")
+
+  session.resize((80, 24))
+  resized = render(edit session, edit game)
+  expect resized.lines()[0] == " Soundcheck"
+  expect resized.contains("In bar 8 she") and resized.contains("That's the song!")
+
+  // The run keeps its beat as the notice comes and goes.
+  _ = press(edit session, edit game, " ")
+  for bar in 2..=8 {
+    session.advance(300ms)
+    session.resize((80, if bar % 2 == 0 { 20 } else { 24 }))
+    expect render(edit session, edit game).contains("In bar {bar - 1} she")
+    session.advance(300ms)
+    expect render(edit session, edit game).contains("In bar {bar} she")
+  }
+
+  expect render(edit session, edit game) == won
+}
