@@ -1,13 +1,7 @@
 # Notes
 
 ## Open questions
-SPEC.md is a brief, so these were decided here. The owner may want them otherwise.
-
-- **Does picking up an instrument take time?** Here it takes a whole bar, in which she plays
-  nothing but can still press a switch. Otherwise there would be no "when" to plan.
-- **Are record and layer one switch or two?** Here they're one, as on most real pedals.
-- **Should progress be saved?** SPEC.md doesn't ask for it, so the game touches no file. Plans last
-  until you quit, and every song is open from the start.
+None.
 
 ## Rules that must always hold
 1. She plays at most one instrument, the one she's holding, and presses at most one switch in a bar.
@@ -23,11 +17,12 @@ SPEC.md is a brief, so these were decided here. The owner may want them otherwis
     row and panel show that loop.
 11. While I have a plan, no key but Ctrl-C ends the game until I've answered y to "Quit?". Staying
     leaves every plan as it was.
-12. In 16 colors as in 256, I can see every mark, and no instrument looks like another or like the ✗.
+12. In 16 colors as in 256, I can see every mark, and no instrument looks like another or the ✗.
 13. I'm told that the window is too small exactly when it's under 80 by 24.
 
 ## Other rules that a player would notice
 - She walks on holding the instrument that opens the song.
+- Every song is open from the start.
 - A part that's played and looped at once, or held by two loops, sounds as one. Two different riffs
   of one instrument are both heard, and so depart from the song.
 - A loop records only what she plays, and never the other loop. Rests count toward its length.
