@@ -61,14 +61,14 @@ would keep them too. They take the term_ui library's word for which key was pres
 - Every song can be won, from the keyboard. The plans are in src/solutions.tests, so don't look.
 - The pedal agrees with a separate model of the rules, on random plans.
 - What each key does, and where a run-through stops. Each key is compared with a model on each
-  screen, and so are random runs of keys. With Alt or Ctrl held, no key changes a plan. That covers
-  whether q asks "Quit?", and which keys close that box.
+  screen, and so are random runs of keys. With Alt or Ctrl held, no key changes a plan.
+- That q opens "Quit?" when there's a plan and quits when there's none, and which keys close the box.
 - All that's drawn. Each cell of the timeline and of the loops' panels, with its color and the ✗, is
   compared with the model on random plans and screen sizes. The sentences, hints and set list have
   examples.
 - In 16 colors, nothing has its background's color, the current bar stands out, and no instrument
   has the hue of another or of the ✗. That's read from what's sent to the terminal, on each screen.
-- The notice is on the top row exactly while the window is under 80 by 24, on each screen, at random
+- The top row says "Too small" exactly while the window is under 80 by 24, on each screen, at random
   sizes and across resizes.
 - Reading the scores, and putting the terminal back on the way out.
 - The game as a whole, with its libraries, doesn't panic on random keys at random screen sizes.

@@ -16,6 +16,7 @@ pub TerminalPalette is Palette {
   fn has_only_16(self) -> Bool { @support is :ansi16 }
 }
 
+// main gives the real one. This is for a view that has no terminal, as in a test.
 default Palette = TerminalPalette { support: :ansi256 }
 
 // The game paints its own dark stage, so that its colors read the same in any terminal theme.
