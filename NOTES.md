@@ -12,13 +12,20 @@ None.
 6. Every song on the set list can be won.
 7. The loops that I see at a bar are the ones that my plan leads to, however I stepped there.
 8. Only a planning key edits a plan, and only in the bar that I'm on. A run-through changes nothing.
-9. Nothing that I do in one song changes another's plan, and a plan is cleared only after I say yes.
+9. Nothing that I do in one song changes another's plan or best, and a plan is cleared or replaced
+   only after I say yes.
 10. The timeline shows every part that's heard, each instrument has its own colors, and each loop's
     row and panel show that loop.
-11. While I have a plan, no key but Ctrl-C ends the game until I've answered y to "Quit?". Staying
-    leaves every plan as it was.
+11. While a change isn't saved, no key but Ctrl-C ends the game until I've answered y to "Quit?".
+    Staying leaves every plan as it was.
 12. In 16 colors as in 256, I can see every mark, and no instrument looks like another or the ✗.
 13. I'm told that the window is too small exactly when it's under 80 by 24.
+14. A best is a plan that I made and that wins its song. Only a win with fewer presses replaces it.
+15. A song's par is the fewest presses that win it.
+16. However the game ends, even killed while saving, I get back every plan and best that it showed
+    without "Not saved".
+17. The game never writes over a file that it hasn't loaded or made, and doesn't start on one that's
+    damaged or in use.
 
 ## Other rules that a player would notice
 - She walks on holding the instrument that opens the song.
@@ -33,11 +40,23 @@ None.
 - A second move for her hands in one bar replaces the first. So does a second switch, even on the
   other loop, and taking it back doesn't restore the first. Backspace and Delete erase, as x does.
 - Loops may still be playing or recording when the song ends.
-- A song counts as covered for as long as its plan wins, so editing a winning plan can lose the star.
-- Enter on a won song opens the next one that isn't won, or the set list if they all are.
-- Clearing a plan also goes back to bar 1 and loop A.
-- q on the set list asks "Quit?" if any plan has a move in it, for hands or foot, won or not, and
-  otherwise quits at once. Only Esc, n and Enter close that box, so holding q comes to rest there.
+- A song with a best is covered, whatever its plan is now. The stars, count, van and ending follow that.
+- Enter on a winning plan opens the next song that isn't covered, or the set list if they all are.
+- Clearing a plan, or bringing back its best, also goes back to bar 1 and loop A.
+- The game starts on the set list, at the first song that isn't covered, or song 1 if all are. Each
+  song starts at bar 1 and loop A.
+- The save is written only when a plan or a best changes, so a new game has no file until then.
+- A save that's unreadable, empty, cut short or not a save, or has a move that the keys couldn't make
+  or a best that doesn't win, is named with its trouble in one line on standard error, with status 1.
+  So is one that's "already in use", under any name that leads to it by symbolic links.
+- After a save fails, every screen says "Not saved", and why, until one works. That's on the top row,
+  or the second in a window that's too small. Each change tries again, as does q on the set list.
+- A game that can't make its lock file, as in a missing or read-only folder, still starts. It saves
+  nothing, and keeps no other game out, until it can. With no HOME and no --save, it never saves.
+- A save that's deleted during a game is made again at the next change. One that's replaced or edited
+  is left alone, and the game says "Not saved".
+- q on the set list asks "Quit?" if its try at saving fails, and otherwise quits at once. Only Esc, n
+  and Enter close that box, so holding q comes to rest there.
 - Ctrl-C and signals end the game at once, on every screen. Ctrl-C gives status 130, and quitting 0.
 - A run-through stops at the first departure. A key pressed during one only stops it, unless
   Ctrl is held, so Ctrl-C still quits.
