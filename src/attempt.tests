@@ -3,7 +3,15 @@ import ./song { score }
 
 fn three_bars() -> Attempt {
   bars = score(["d 111", "b ..1"])
-  Attempt.new(Song { title: "", story: "", hint: "", loop_count: 2, starts_holding: :drums, bars })
+  Attempt.new(Song {
+    title: "",
+    story: "",
+    hint: "",
+    par: 2,
+    loop_count: 2,
+    starts_holding: :drums,
+    bars,
+  })
 }
 
 test "a second choice for her hands or her foot replaces the first" {

@@ -4,7 +4,7 @@ import ./notation { plan_of }
 import ./song { score }
 
 fn song_of(bars: List<Sound>) -> Song {
-  Song { title: "", story: "", hint: "", loop_count: 2, starts_holding: :guitar, bars }
+  Song { title: "", story: "", hint: "", par: 0, loop_count: 2, starts_holding: :guitar, bars }
 }
 
 fn departure(lines: [Str]) -> Size? {

@@ -7,6 +7,7 @@ pub data Song {
   title: Text,
   story: Text,
   hint: Text,
+  par: Size,  // the fewest presses that win
   loop_count: LoopCount,
   starts_holding: Instrument,
   bars: List<Sound>,

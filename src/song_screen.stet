@@ -40,7 +40,7 @@ fn draw(attempt: Attempt, columns: Size, rows: Size) {
 
   ui.column(height: :fill, gap: gap, () => {
     ui.column(padding: (1, 0), () => {
-      ui.label(attempt.song.title, style: Style { bold: true })
+      heading(attempt)
       ui.label(attempt.song.story, style: ink(look.gray))
     })
 
@@ -55,6 +55,11 @@ fn draw(attempt: Attempt, columns: Size, rows: Size) {
   })
 
   key_help(attempt)
+}
+
+fn heading(attempt: Attempt) {
+  title = Run { text: attempt.song.title, style: Style { bold: true } }
+  ui.styled_text([title, Run { text: "  {words.tally(attempt)}" }], wraps: false)
 }
 
 fn verdict(attempt: Attempt, performance: Performance) {

@@ -19,6 +19,9 @@ pub fn Move.switch_on(self, loop_index: Int) -> Switch? {
   if @foot is some(press) and press.loop_index == loop_index { press.switch } else { none }
 }
 
+// Counts the bars that have a switch press, on either loop.
+pub fn presses(plan: [Move]) -> Size { plan.count(move => move.foot is not none) }
+
 // How things stand during one bar.
 pub type Stage {
   pub readonly holding: Instrument,

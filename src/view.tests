@@ -49,6 +49,12 @@ test "a plan wins when its last bar is right, and stops winning if that's erased
   expect not screen_after(0, "r1,2,rs,,1,1,2,3x").contains("That's the song!")
 }
 
+test "presses are counted on both loops, beside the song's par" {
+  expect screen_after(0, "1,s").contains("Presses 0, par 2")
+  expect screen_after(11, "r,{down}m,ru,1").contains("Presses 3, par 11")
+  expect screen_after(0, "?").contains("The fewest switch presses that can win a song.")
+}
+
 test "f goes to the first departure" {
   expect screen_after(0, "1,2{end}f").contains("In bar 3 she")
 }
@@ -334,7 +340,7 @@ test "a song can be won and run through under the notice, and a resize loses not
 
   session.resize((80, 24))
   resized = render(edit session, edit game)
-  expect resized.lines()[0] == " Soundcheck"
+  expect resized.lines()[0] == " Soundcheck  Presses 2, par 2"
   expect resized.contains("In bar 8 she") and resized.contains("That's the song!")
 
   // The run keeps its beat as the notice comes and goes.

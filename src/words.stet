@@ -2,13 +2,15 @@
 import ./attempt { Attempt }
 import ./looper { Loop, Switch }
 import ./music { Sound }
-import ./stage { Stage }
+import ./stage { Stage, presses }
 
 pub fn loop_name(index: Size) -> Char {
   require index < 2
 
   Char(u8(Int('A') + index))
 }
+
+pub fn tally(attempt: Attempt) -> Text { "Presses {presses(attempt.plan)}, par {attempt.song.par}" }
 
 // Says what she does in the current bar.
 pub fn narration(attempt: Attempt, stages: [Stage]) -> Text {
