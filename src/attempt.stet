@@ -1,12 +1,14 @@
-// The player's work on one song: the plan so far, and the bar and loop that the keys act on.
+// The player's work on one song: the plan so far, the best win, and the bar and loop that the keys
+// act on.
 import ./looper { Switch }
 import ./performance { Performance, perform }
 import ./song { Song }
-import ./stage { Hands, Move, Press }
+import ./stage { Hands, Move, Press, presses }
 
 pub type Attempt {
   pub readonly song: Song,
   pub readonly plan: List<Move>,
+  pub readonly best: List<Move>? = none,
   pub readonly bar: Size = 0,
   pub readonly loop_index: Size = 0,
   pub readonly is_running: Bool = false,  // The bars are going by on their own.
@@ -18,6 +20,18 @@ pub type Attempt {
   }
   // Whatever is done, the song stays the same, and so does the plan for every other bar.
   claim every method { @differs_only_at(old @bar, old self) }
+  claim if @best is some(best) { wins(@song, best) }
+  claim every method { @keeps_or_beats(old @best) }
+
+pub spec fn wins(song: Song, plan: [Move]) -> Bool {
+  plan.size == song.bars.size and perform(song, plan) returns _ and perform(song, plan).is_win()
+}
+
+// The best is still `earlier`, unless it's now the plan, and that has fewer presses.
+pub spec fn Attempt.keeps_or_beats(self, earlier: List<Move>?) -> Bool {
+  @best == earlier
+    or (@best == @plan and if earlier is some(beaten) { presses(@plan) < presses(beaten) })
+}
 
 pub spec fn Attempt.differs_only_at(self, bar: Int, earlier: Attempt) -> Bool {
   identical(@song, earlier.song)
@@ -34,6 +48,13 @@ pub fn Attempt.new(take song: Song) -> Attempt {
   Attempt { plan: List.filled(song.bars.size, Move {}), song }
 }
 
+// Returns it with a blank plan, at the first bar and loop.
+pub fn Attempt.cleared(self) -> Attempt {
+  claim identical(result.song, @song) and result.is_blank() and result.best == @best
+
+  Attempt { ..Attempt.new(@song), best: @best }
+}
+
 // This is worked out afresh each time, so stepping back and forth can't leave anything behind.
 pub fn Attempt.performance(self) -> Performance {
   // This rules out a stale copy, or a performance of only part of the plan.
@@ -41,6 +62,8 @@ pub fn Attempt.performance(self) -> Performance {
 
   perform(@song, @plan)
 }
+
+pub fn Attempt.is_covered(self) -> Bool { @best is not none }
 
 // Stops at either end of the song.
 pub fn Attempt.step_to(edit self, bar: Int) {
@@ -84,6 +107,7 @@ pub fn Attempt.toggle_hands(edit self, hands: Hands) {
 
   edit move = @plan[@bar]
   move.hands = if move.hands == hands { :rest } else { hands }
+  @keep_if_best()
 }
 
 // The same for a switch of the chosen loop. It replaces any other press in this bar.
@@ -98,10 +122,18 @@ pub fn Attempt.toggle_switch(edit self, switch: Switch) {
   press = Press { loop_index: @loop_index, switch }
   edit move = @plan[@bar]
   move.foot = if move.foot == press { none } else { press }
+  @keep_if_best()
 }
 
 pub fn Attempt.erase_bar(edit self) {
   claim @bar == old @bar and @plan[@bar].hands is :rest and @plan[@bar].foot is none
 
   @plan[@bar] = Move {}
+  @keep_if_best()
+}
+
+// Every edit ends with this. A tie keeps the older best.
+fn Attempt.keep_if_best(edit self) {
+  if @best is some(best) and presses(best) <= presses(@plan) { return }
+  if @performance().is_win() { @best = @plan }
 }

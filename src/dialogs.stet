@@ -21,7 +21,10 @@ const rules: List<(Text, Text)> = [
   ("Mute", "Silences a loop, or brings it back. It keeps turning."),
   ("Undo", "Removes a loop's latest layer. With none left, it's empty."),
   ("Planning", "Step to any bar and press keys. The same key takes it back."),
-  ("Par", "The fewest switch presses that can win a song."),
+  (
+    "Par",
+    "The fewest switch presses that can win a song. Your win with the fewest is your best, and a best at par gets two stars.",
+  ),
 ]
 
 pub fn show(edit game: Game, dialog: Dialog) {

@@ -21,7 +21,7 @@ pub spec fn Game.differs_only_at(self, index: Int, earlier: Game) -> Bool {
 
 pub fn Game.new() -> Game { Game { attempts: songs.map(song => Attempt.new(song)) } }
 
-pub fn Game.win_count(self) -> Int { @attempts.count(attempt => attempt.performance().is_win()) }
+pub fn Game.covered_count(self) -> Int { @attempts.count(attempt => attempt.is_covered()) }
 
 // Whether any song's plan has a move in it, won or not.
 pub fn Game.has_plan(self) -> Bool {
@@ -35,17 +35,16 @@ pub fn Game.start_over(edit self) {
   claim @attempts[@chosen].is_blank()
   claim identical(@attempts[@chosen].song, (old @attempts)[@chosen].song)
 
-  edit attempt = @attempts[@chosen]
-  attempt = Attempt.new(copy attempt.song)
+  @attempts[@chosen] = @attempts[@chosen].cleared()
 }
 
-// Opens the next song that isn't won yet, or the set list if they all are.
+// Opens the next song that isn't covered yet, or the set list if they all are.
 pub fn Game.move_on(edit self) {
   claim identical(@attempts, old @attempts)
 
   for ahead in 1..=@attempts.size {
     index = (@chosen + ahead) % @attempts.size
-    if not @attempts[index].performance().is_win() {
+    if not @attempts[index].is_covered() {
       @chosen = index
       return
     }

@@ -12,13 +12,14 @@ import ./solutions { solutions }
 import ./stage { Hands, Move, Press }
 import ./view
 
-data Sheet { plan: List<Move>, bar: Int, loop_index: Int, is_running: Bool }
+data Sheet { plan: List<Move>, best: List<Move>?, bar: Int, loop_index: Int, is_running: Bool }
 data State { sheets: List<Sheet>, chosen: Int, is_song_open: Bool, dialog: Dialog? }
 
 fn state_of(game: Game) -> State {
   sheets = game.attempts.map(each => {
     Sheet {
       plan: each.plan,
+      best: each.best,
       bar: each.bar,
       loop_index: each.loop_index,
       is_running: each.is_running,
@@ -44,8 +45,7 @@ fn State.press(edit self, key: Key) {
   if @sheets[@chosen].is_running {
     @sheets[@chosen].is_running = false
   } else if @dialog == :clear and key == :char('y') {
-    plan = @sheets[@chosen].plan.map(_ => Move {})
-    (@sheets[@chosen], @dialog) = (Sheet { plan, bar: 0, loop_index: 0, is_running: false }, none)
+    @replace_plan(@sheets[@chosen].plan.map(_ => Move {}))
   } else if @dialog == :quit {
     if key is :escape | :enter | :char('n') { @dialog = none }
   } else if @dialog is not none {
@@ -67,6 +67,20 @@ fn State.press(edit self, key: Key) {
   }
 }
 
+fn State.replace_plan(edit self, take plan: List<Move>) {
+  (@sheets[@chosen], @dialog) = (Sheet { ..@sheets[@chosen], plan, bar: 0, loop_index: 0 }, none)
+}
+
+fn idle_feet(plan: [Move]) -> Int { plan.count(move => move.foot is none) }
+
+fn State.note_best(edit self) {
+  if @departure(@chosen) is not none { return }
+  edit sheet = @sheets[@chosen]
+  if idle_feet(sheet.plan) > (sheet.best.map(best => idle_feet(best)) else -1) {
+    sheet.best = sheet.plan
+  }
+}
+
 fn State.press_in_song(edit self, key: Key) {
   match key {
     :char('h') => @dialog = :hint
@@ -74,10 +88,13 @@ fn State.press_in_song(edit self, key: Key) {
     :escape | :char('q') => @is_song_open = false
     :enter => if @departure(@chosen) is none {
       in_turn = List.filled_by(songs.size, ahead => (@chosen + ahead) % songs.size)
-      next = in_turn.first_where(index => @departure(index) is not none)
+      next = in_turn.first_where(index => @sheets[index].best is none)
       (@chosen, @is_song_open) = (next else @chosen, next is not none)
     }
-    else => @sheets[@chosen].press(key, @chosen, @departure(@chosen))
+    else => {
+      @sheets[@chosen].press(key, @chosen, @departure(@chosen))
+      @note_best()
+    }
   }
 }
 

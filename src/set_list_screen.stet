@@ -5,6 +5,7 @@ import ./attempt { Attempt }
 import ./game { Game }
 import ./look { ink }
 import ./music { Instrument }
+import ./stage { presses }
 
 pub fn show(edit game: Game) {
   claim identical(game.attempts, old game.attempts)
@@ -12,15 +13,18 @@ pub fn show(edit game: Game) {
   ui.column(height: :fill, gap: 1, padding: (2, 1), () => {
     banner()
     ui.text(
-      if game.win_count() == game.attempts.size {
+      if game.covered_count() == game.attempts.size {
         "The band bursts in as the last chord fades. You covered the whole set, and the crowd wants to know who these other people are."
       } else {
         "The rest of the band is stuck on the highway. You have their instruments, a loop pedal and one free foot. Cover the set."
       }
     )
-    highway(game.win_count(), game.attempts.size)
-    game.chosen = ui.list("songs", game.attempts.size, game.chosen, index => {
-      song_row(index, game.attempts[index], index == game.chosen)
+    ui.column(() => {
+      highway(game.covered_count(), game.attempts.size)
+      ui.label("best/par".pad_start(row_width), style: ink(look.gray))
+      game.chosen = ui.list("songs", game.attempts.size, game.chosen, index => {
+        song_row(index, game.attempts[index], index == game.chosen)
+      })
     })
   })
 
@@ -43,7 +47,7 @@ fn banner() {
   ui.styled_text(runs, wraps: false)
 }
 
-// The van gets nearer with each song that's won.
+// The van gets nearer with each song that's covered.
 fn highway(won: Size, total: Size) {
   require won <= total
 
@@ -59,11 +63,15 @@ fn highway(won: Size, total: Size) {
   )
 }
 
+// This is what 80 columns leave, after the padding and the list's scroll bar.
+const row_width = 75
+
 fn song_row(index: Size, attempt: Attempt, is_chosen: Bool) {
   song = attempt.song
-  is_won = attempt.performance().is_win()
+  best = attempt.best.map(plan => presses(plan))
+  stars = if best is none { "   " } else if best == song.par { "★★ " } else { " ★ " }
   var runs: List<Run> = [
-    Run { text: if is_won { " ★ " } else { "   " }, style: ink(look.green) },
+    Run { text: stars, style: ink(look.green) },
     Run { text: "{index + 1}".pad_start(2) + "  " + song.title.pad_end(20) },
     Run {
       text: "{song.bars.size} bars  ".pad_start(9)
@@ -74,6 +82,10 @@ fn song_row(index: Size, attempt: Attempt, is_chosen: Bool) {
   for instrument in song.instruments() {
     runs.push(Run { text: "{instrument.title} ", style: ink(look.instrument_color(instrument)) })
   }
+
+  score = "{best.map(count => "{count}") else "-"}/{song.par}"
+  used = runs.map(run => run.text).join("").char_count()
+  runs.push(Run { text: score.pad_start(row_width - used) })
 
   // The list reverses the chosen row, which would turn several colors into a patchwork.
   if is_chosen {

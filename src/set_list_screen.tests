@@ -6,9 +6,9 @@ import ./solutions { solutions }
 fn set_list_with(won: [Size]) -> List<Text> {
   var game = Game.new()
   for index, plan in solutions() {
-    var attempt = screen.attempt_at(index, plan)
-    if not won.has(index) { attempt.toggle_hands(:pick_up(attempt.song.starts_holding)) }
-    game.attempts[index] = attempt
+    var planned = copy plan
+    if not won.has(index) { planned[plan.size - 1].hands = :rest }
+    game.attempts[index] = screen.attempt_at(index, planned)
   }
 
   screen.draw_game(game, (80, 24)).map(row => screen.text_of(row).words().list().join(" "))
@@ -17,19 +17,20 @@ fn set_list_with(won: [Size]) -> List<Text> {
 test "the set list describes each song, and stars just the ones that are won" {
   rows = set_list_with([1, 5])
   top = rows.find_where(row => row.contains("Soundcheck")) else panic("there's no list")
+  expect rows[top - 1] == "best/par"
   expect rows[top..][..12] == [
-    "1 Soundcheck 8 bars 1 loop Guitar Sax",
-    "★ 2 Bumper to Bumper 12 bars 1 loop Drums Bass Guitar",
-    "3 Tunnel 12 bars 1 loop Keys Sax",
-    "4 Exit Only 14 bars 1 loop Drums Bass Guitar",
-    "5 Low Clearance 16 bars 1 loop Drums Bass Keys",
-    "★ 6 Two Lanes 16 bars 2 loops Drums Bass Keys",
-    "7 Carpool 18 bars 1 loop Drums Bass Keys Sax",
-    "8 Rear-View Mirror 18 bars 2 loops Drums Guitar Sax",
-    "9 Slip Road 18 bars 1 loop Drums Bass Guitar Keys",
-    "10 Detour 20 bars 2 loops Drums Bass Guitar Sax",
-    "11 Dead Stop 20 bars 2 loops Drums Bass Guitar",
-    "12 Headlights 22 bars 2 loops Drums Bass Keys Sax",
+    "1 Soundcheck 8 bars 1 loop Guitar Sax -/2",
+    "★★ 2 Bumper to Bumper 12 bars 1 loop Drums Bass Guitar 4/4",
+    "3 Tunnel 12 bars 1 loop Keys Sax -/4",
+    "4 Exit Only 14 bars 1 loop Drums Bass Guitar -/4",
+    "5 Low Clearance 16 bars 1 loop Drums Bass Keys -/5",
+    "★★ 6 Two Lanes 16 bars 2 loops Drums Bass Keys 4/4",
+    "7 Carpool 18 bars 1 loop Drums Bass Keys Sax -/5",
+    "8 Rear-View Mirror 18 bars 2 loops Drums Guitar Sax -/6",
+    "9 Slip Road 18 bars 1 loop Drums Bass Guitar Keys -/8",
+    "10 Detour 20 bars 2 loops Drums Bass Guitar Sax -/7",
+    "11 Dead Stop 20 bars 2 loops Drums Bass Guitar -/8",
+    "12 Headlights 22 bars 2 loops Drums Bass Keys Sax -/11",
   ]
 }
 

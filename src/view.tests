@@ -1,4 +1,5 @@
 // A Session runs the view with no terminal.
+import ./notation { plan_of }
 import ./set_list { songs }
 import ./solutions { solutions }
 import ./stage { Move }
@@ -53,6 +54,44 @@ test "presses are counted on both loops, beside the song's par" {
   expect screen_after(0, "1,s").contains("Presses 0, par 2")
   expect screen_after(11, "r,{down}m,ru,1").contains("Presses 3, par 11")
   expect screen_after(0, "?").contains("The fewest switch presses that can win a song.")
+}
+
+// Each of these wins Soundcheck in two presses.
+const win = "r1,2,rs,,1,1,2,3"
+const late_win = "1,r2,1,rs,1,1,2,3"
+
+test "a win becomes the best, and only one with fewer presses replaces it" {
+  var game = Game.new(), session = ui.Session.new((80, 24))
+  won = press(edit session, edit game, "\rr1,2,rs,,1,1,2,r3")
+  expect won.contains("That's the song!") and won.contains("Presses 3, best 3, par 2")
+
+  listed = rows(press(edit session, edit game, "q"))
+  expect listed.has("★ 1 Soundcheck 8 bars 1 loop Guitar Sax 3/2")
+  expect listed.has("12 Headlights 22 bars 2 loops Drums Bass Keys Sax -/11")
+
+  expect press(edit session, edit game, "\rr").contains("Presses 2, best 2, par 2")
+  expect press(edit session, edit game, "r").contains("Presses 3, best 2, par 2")
+  expect rows(press(edit session, edit game, "q"))
+    .has("★★ 1 Soundcheck 8 bars 1 loop Guitar Sax 2/2")
+}
+
+test "clearing keeps the best, and so does a tie" {
+  var game = Game.new(), session = ui.Session.new((80, 24))
+  expect press(edit session, edit game, "\r{win}cy").contains("Presses 0, best 2, par 2")
+  expect press(edit session, edit game, late_win).contains("That's the song!")
+  expect game.attempts[0].best == plan_of(["12s.1123", "r.r....."])
+}
+
+test "a song stays covered when its plan stops winning, but Enter needs a win to go on" {
+  var game = Game.new(), session = ui.Session.new((80, 24))
+  spoiled = press(edit session, edit game, "\r{win}x")
+  expect spoiled.contains("Bar 8 is missing Sax 3")
+    and press(edit session, edit game, "\r") == spoiled
+  expect press(edit session, edit game, "q").contains("1 of 12 covered")
+
+  // From the last song, Enter passes over the first.
+  next = press(edit session, edit game, "{end}\r{keys_for(solutions()[11])}\r")
+  expect next.starts_with(" Bumper to Bumper")
 }
 
 test "f goes to the first departure" {
@@ -340,7 +379,7 @@ test "a song can be won and run through under the notice, and a resize loses not
 
   session.resize((80, 24))
   resized = render(edit session, edit game)
-  expect resized.lines()[0] == " Soundcheck  Presses 2, par 2"
+  expect resized.lines()[0] == " Soundcheck  Presses 2, best 2, par 2"
   expect resized.contains("In bar 8 she") and resized.contains("That's the song!")
 
   // The run keeps its beat as the notice comes and goes.

@@ -10,7 +10,10 @@ pub fn loop_name(index: Size) -> Char {
   Char(u8(Int('A') + index))
 }
 
-pub fn tally(attempt: Attempt) -> Text { "Presses {presses(attempt.plan)}, par {attempt.song.par}" }
+pub fn tally(attempt: Attempt) -> Text {
+  best = if attempt.best is some(plan) { ", best {presses(plan)}" } else { "" }
+  "Presses {presses(attempt.plan)}{best}, par {attempt.song.par}"
+}
 
 // Says what she does in the current bar.
 pub fn narration(attempt: Attempt, stages: [Stage]) -> Text {
