@@ -55,6 +55,16 @@ pub fn Attempt.cleared(self) -> Attempt {
   Attempt { ..Attempt.new(@song), best: @best }
 }
 
+// Returns it with its best as the plan, at the first bar and loop.
+pub fn Attempt.back_at_best(self) -> Attempt? {
+  claim (result is none) == (@best is none)
+  claim if result is some(back) {
+    identical(back.song, @song) and back.plan == @best and back.best == @best
+  }
+
+  Attempt { song: @song, plan: try @best, best: @best }
+}
+
 // This is worked out afresh each time, so stepping back and forth can't leave anything behind.
 pub fn Attempt.performance(self) -> Performance {
   // This rules out a stale copy, or a performance of only part of the plan.

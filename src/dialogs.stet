@@ -28,14 +28,15 @@ const rules: List<(Text, Text)> = [
 ]
 
 pub fn show(edit game: Game, dialog: Dialog) {
-  // Only the question about starting over can touch a plan, and only the chosen song's.
-  claim if dialog is not :clear { identical(game.attempts, old game.attempts) }
+  // Only the two questions about a plan can touch one, and only the chosen song's.
+  claim if dialog is not :clear | :bring_back { identical(game.attempts, old game.attempts) }
   claim game.chosen == old game.chosen and game.differs_only_at(game.chosen, old game)
 
   title = match dialog {
     :rules => "How to play"
     :hint => "Hint"
     :clear => "Start over?"
+    :bring_back => "Bring back your best?"
     :quit => "Quit?"
   }
 
@@ -50,6 +51,7 @@ pub fn show(edit game: Game, dialog: Dialog) {
         look.key_row([("Esc", "close")])
       }
       :clear => ask_to_clear(edit game)
+      :bring_back => ask_to_bring_back(edit game)
       :quit => ask_to_quit()
     })
 
@@ -77,6 +79,15 @@ fn ask_to_clear(edit game: Game) {
   look.key_row([("y", "erase it"), ("Esc", "keep it")])
   if ui.is_pressed(:char('y')) {
     game.start_over()
+    game.dialog = none
+  }
+}
+
+fn ask_to_bring_back(edit game: Game) {
+  ui.text("This replaces your plan for this song.")
+  look.key_row([("y", "replace it"), ("Esc", "keep it")])
+  if ui.is_pressed(:char('y')) {
+    game.bring_back_best()
     game.dialog = none
   }
 }

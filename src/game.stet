@@ -3,7 +3,7 @@ import ./attempt { Attempt }
 import ./set_list { songs }
 import ./stage { Move }
 
-pub type Dialog = rules | hint | clear | quit
+pub type Dialog = rules | hint | clear | bring_back | quit
 
 pub data Game {
   attempts: List<Attempt>,
@@ -36,6 +36,13 @@ pub fn Game.start_over(edit self) {
   claim identical(@attempts[@chosen].song, (old @attempts)[@chosen].song)
 
   @attempts[@chosen] = @attempts[@chosen].cleared()
+}
+
+pub fn Game.bring_back_best(edit self) {
+  claim @chosen == old @chosen and @differs_only_at(@chosen, old self)
+  claim if (old @attempts)[@chosen].best is some(best) { @attempts[@chosen].plan == best }
+
+  if @attempts[@chosen].back_at_best() is some(attempt) { @attempts[@chosen] = attempt }
 }
 
 // Opens the next song that isn't covered yet, or the set list if they all are.

@@ -46,6 +46,8 @@ fn State.press(edit self, key: Key) {
     @sheets[@chosen].is_running = false
   } else if @dialog == :clear and key == :char('y') {
     @replace_plan(@sheets[@chosen].plan.map(_ => Move {}))
+  } else if @dialog == :bring_back and key == :char('y') {
+    @replace_plan(@sheets[@chosen].best else panic("it asked about a best that isn't there"))
   } else if @dialog == :quit {
     if key is :escape | :enter | :char('n') { @dialog = none }
   } else if @dialog is not none {
@@ -85,6 +87,7 @@ fn State.press_in_song(edit self, key: Key) {
   match key {
     :char('h') => @dialog = :hint
     :char('c') => @dialog = :clear
+    :char('w') => if @sheets[@chosen].best is not none { @dialog = :bring_back }
     :escape | :char('q') => @is_song_open = false
     :enter => if @departure(@chosen) is none {
       in_turn = List.filled_by(songs.size, ahead => (@chosen + ahead) % songs.size)
@@ -156,7 +159,7 @@ fn all_keys() -> List<Key> {
     :delete,
     :tab,
   ]
-  named + "123dbgksrmuxf hc?qyn04aR".char_list().map(symbol => Key.char(symbol))
+  named + "123dbgksrmuxf hcw?qyn04aR".char_list().map(symbol => Key.char(symbol))
 }
 
 // Most songs start out won, or else random keys would never see what follows a win.
@@ -216,7 +219,7 @@ fn game_in_progress() -> Game {
 }
 
 // The keys that lead from there to each screen.
-const openings: List<Text> = ["", "?", "q", "\r", "\r ", "\rh", "\rc", "\r?", "\rx"]
+const openings: List<Text> = ["", "?", "q", "\r", "\r ", "\rh", "\rc", "\r?", "\rx", "\rxw"]
 
 test "each key does what the model says, on each screen" {
   set_time_limit(120s)

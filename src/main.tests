@@ -99,6 +99,7 @@ const screens: List<(Bool, Bool, Dialog?)> = [
   (true, false, :rules),
   (true, false, :hint),
   (true, false, :clear),
+  (true, false, :bring_back),
 ]
 
 // The game has no use for Alt, so whichever key it's held with, the most that it does is stop a

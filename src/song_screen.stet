@@ -87,6 +87,7 @@ fn key_help(attempt: Attempt) {
     ("u", "undo"),
   ]
   if attempt.song.loop_count > 1 { planning.push(("↑↓", "loop")) }
+  if attempt.is_covered() { planning.push(("w", "best")) }
   look.key_row(planning)
   look.key_row([
     ("←→", "step"),

@@ -24,8 +24,17 @@ pub fn show(edit game: Game) {
     old game.dialog == :clear or ui.is_pressed(:char('c')) returned true
   }
 
+  // It's replaced by its best only by a plain y, in answer to the question that w asks.
+  claim before Game.bring_back_best {
+    last ui.is_pressed(key, mods) returned true and key == :char('y') and mods is :plain
+  }
+
+  claim before Game.bring_back_best {
+    old game.dialog == :bring_back or ui.is_pressed(:char('w')) returned true
+  }
+
   // Otherwise only its current bar changes, and never during a run.
-  claim if Game.start_over never called {
+  claim if Game.start_over never called and Game.bring_back_best never called {
     every index, attempt in game.attempts {
       earlier = (old game.attempts)[index]
       attempt.differs_only_at(attempt.bar, earlier)
@@ -34,7 +43,9 @@ pub fn show(edit game: Game) {
   }
 
   // Any other key, such as an arrow, Enter or Esc, leaves every plan as it was.
-  claim if Game.start_over never called and song_screen.no_planning_key_was_pressed() {
+  claim if Game.start_over never called
+      and Game.bring_back_best never called
+      and song_screen.no_planning_key_was_pressed() {
     every index, attempt in game.attempts { attempt.plan == (old game.attempts)[index].plan }
   }
 
@@ -78,5 +89,9 @@ fn open_song(edit game: Game) {
   if ui.is_pressed(:enter) and game.attempts[game.chosen].performance().is_win() { game.move_on() }
   if ui.is_pressed(:char('h')) { game.dialog = :hint }
   if ui.is_pressed(:char('c')) { game.dialog = :clear }
+  if game.attempts[game.chosen].is_covered() and ui.is_pressed(:char('w')) {
+    game.dialog = :bring_back
+  }
+
   if ui.is_pressed(:escape) or ui.is_pressed(:char('q')) { game.is_song_open = false }
 }

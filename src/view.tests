@@ -94,6 +94,25 @@ test "a song stays covered when its plan stops winning, but Enter needs a win to
   expect next.starts_with(" Bumper to Bumper")
 }
 
+test "w does nothing without a best, and only stops a run" {
+  expect screen_after(0, "w") == screen_after(0, "") and not screen_after(0, "").contains("w best")
+  expect screen_after(0, "{win} w") == screen_after(0, "{win}{home}")
+}
+
+test "w asks, and only y brings back the best" {
+  tie = "{win}cy{late_win}"
+  asked = screen_after(0, "{tie}w")
+  expect asked.contains("╭ Bring back your best? ─") and asked.contains("replaces your plan")
+  expect screen_after(0, "{tie}w{each("n", "\r", "\x1b", "q")}") == screen_after(0, tie)
+  expect screen_after(0, "{tie}wy") == screen_after(0, "{win}{home}")
+}
+
+test "a best comes back at bar 1 and loop A, and w is offered beside the other keys" {
+  back = screen_after(11, "{keys_for(solutions()[11])}xwy")
+  expect back.contains("In bar 1 she") and back.contains("▸ Loop A") and back.contains("That's the")
+  expect rows(back)[22].ends_with("u undo ↑↓ loop w best")
+}
+
 test "f goes to the first departure" {
   expect screen_after(0, "1,2{end}f").contains("In bar 3 she")
 }
@@ -340,7 +359,7 @@ test "a window that has no room for the last song's layers says that it's too sm
 }
 
 // The keys that lead to each screen, and to each box over it.
-const openings: List<Text> = ["", "?", "\r1qq", "\r", "\r1,2 ", "\r?", "\rh", "\rc"]
+const openings: List<Text> = ["", "?", "\r1qq", "\r", "\r1,2 ", "\r?", "\rh", "\rc", "\r{win}w"]
 
 // Starts at the first size, and is resized to each of the others.
 fn check_notice(opening: Str, sizes: [(Int, Int)]) {
