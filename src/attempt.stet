@@ -2,6 +2,7 @@
 // act on.
 import ./looper { Switch }
 import ./performance { Performance, perform }
+import ./progress { Damage, Plans }
 import ./song { Song }
 import ./stage { Hands, Move, Press, presses }
 
@@ -47,6 +48,38 @@ pub fn Attempt.new(take song: Song) -> Attempt {
 
   Attempt { plan: List.filled(song.bars.size, Move {}), song }
 }
+
+// Takes up a saved plan and best, if the player could have made them.
+pub fn Attempt.resume(song: Song, saved: Plans) -> Attempt {
+  claim if succeeds {
+    result.plans() == saved and result.bar == 0 and result.loop_index == 0
+  }
+
+  if saved.title != song.title { fail Damage.other_songs }
+  check_moves(song, saved.plan)
+  if saved.best is some(best) {
+    check_moves(song, best)
+    if not perform(song, best).is_win() { fail Damage.losing_best }
+  }
+
+  Attempt { song, plan: saved.plan, best: saved.best }
+}
+
+fn check_moves(song: Song, plan: [Move]) {
+  if plan.size != song.bars.size { fail Damage.other_songs }
+  instruments = song.instruments()
+  for move in plan {
+    if move.hands is :pick_up(picked) and not instruments.has(picked) {
+      fail Damage.impossible_move
+    }
+
+    if move.foot is some(press) and press.loop_index >= song.loop_count {
+      fail Damage.impossible_move
+    }
+  }
+}
+
+pub fn Attempt.plans(self) -> Plans { Plans { title: @song.title, plan: @plan, best: @best } }
 
 // Returns it with a blank plan, at the first bar and loop.
 pub fn Attempt.cleared(self) -> Attempt {

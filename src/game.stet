@@ -1,5 +1,6 @@
 // The whole evening: a plan for every song, and which one is on the screen.
 import ./attempt { Attempt }
+import ./progress { Damage, Progress }
 import ./set_list { songs }
 import ./stage { Move }
 
@@ -20,6 +21,20 @@ pub spec fn Game.differs_only_at(self, index: Int, earlier: Game) -> Bool {
 }
 
 pub fn Game.new() -> Game { Game { attempts: songs.map(song => Attempt.new(song)) } }
+
+// Starts on the set list, at the first song that isn't covered.
+pub fn Game.resume(saved: Progress) -> Game {
+  claim if succeeds { result.progress() == saved }
+
+  if saved.songs.size != songs.size { fail Damage.other_songs }
+  var attempts = List<Attempt>()
+  for index, song in songs { attempts.push(Attempt.resume(song, saved.songs[index])) }
+  Game { chosen: attempts.find_where(attempt => not attempt.is_covered()) else 0, attempts }
+}
+
+pub fn Game.progress(self) -> Progress {
+  Progress { songs: @attempts.map(attempt => attempt.plans()) }
+}
 
 pub fn Game.covered_count(self) -> Int { @attempts.count(attempt => attempt.is_covered()) }
 
