@@ -1,0 +1,111 @@
+// The file that holds the player's progress.
+import file_details
+import io
+import ./game { Game }
+import ./progress { Progress }
+
+pub type SaveFile {
+  path: Path?,  // This is none if there's no home folder, and no file was given.
+  lock: io.Lock? = none,
+  // The contents that this game may write over. There can be two, since a save that failed may
+  // still have taken the old one's place.
+  own_contents: List<List<u8>> = [],
+}
+
+pub fn SaveFile.new(take path: Path?) -> SaveFile { SaveFile { path } }
+
+// A save is about 20 KB at most. This keeps some other, huge file from being read into memory.
+const max_bytes = 1 << 20
+
+// A game that has just been killed can take a moment to let go of its lock.
+const time_to_let_go = 500ms
+
+pub data Refused { file: Text, trouble: Text }
+
+// Returns the game that the file holds, or a new one if it's missing, and keeps other games out.
+pub fn SaveFile.load(edit self) -> Game fails Refused {
+  path = @path else return Game.new()
+  @load_from(path) catch e {
+    trouble: Text = match e {
+      progress.Damage(damage) => damage.message
+      io.Error { reason: :busy, .. } => "already in use"
+      io.Error(error) => "it can't be read: {explain(error)}"
+    }
+
+    fail Refused { file: path.display(), trouble }
+  }
+}
+
+fn SaveFile.load_from(edit self, path: Path) -> Game {
+  // This first look is only so that no lock file is left beside something that isn't a save.
+  _ = game_in(read(path))
+
+  // Any other trouble with the lock is met again at the first save, and is shown then.
+  @hold_lock(path, time_to_let_go) catch e {
+    if e.reason is :busy { fail e }
+  }
+
+  contents = read(path)
+  game = game_in(contents)
+  if contents is some(loaded) { @own_contents = [loaded] }
+  game
+}
+
+fn read(path: Path) -> List<u8>? {
+  if io.stat(path) is none { return none }
+  file_details.open_regular_file(path).read_all(max_bytes)
+}
+
+fn game_in(contents: List<u8>?) -> Game {
+  if contents is some(saved) { Game.resume(progress.decode(saved)) } else { Game.new() }
+}
+
+// The lock is on a file beside the save, since each save is a new file. It ends with the process.
+// It's taken again if that file has gone, as when its folder was removed and made again.
+fn SaveFile.hold_lock(edit self, path: Path, wait: Duration) {
+  lock_path: Path = "{file_details.resolve_link(path)}.lock"
+  if @lock is some(lock) and io.stat(lock_path) is some(named) {
+    held = file_details.metadata_of(lock.file)
+    if held.device == named.device and held.inode == named.inode { return }
+  }
+
+  @lock = io.lock(lock_path, wait)
+}
+
+// Returns why it isn't saved, or none once it's safely on the disk.
+pub fn SaveFile.save(edit self, latest: Progress) -> Text? {
+  path = @path else return "HOME isn't set"
+  @write(path, latest.encode()) catch e { return explain(e) }
+  none
+}
+
+fn SaveFile.write(edit self, path: Path, contents: List<u8>) {
+  @hold_lock(path, 0s)
+  io.update(path, max_bytes, 0s, found => {
+    if found is some(earlier) {
+      if not @own_contents.any(own => own == earlier) { fail io.error(path, :exists) }
+      @own_contents = [earlier, contents]
+    } else {
+      @own_contents = [contents]
+    }
+
+    contents
+  })
+}
+
+// These have to fit on a song's top row, after its title, its presses and "Not saved".
+fn explain(error: io.Error) -> Text {
+  match error.reason {
+    :missing | :not_folder => "its folder is missing"
+    :exists | :changed => "another file is there"
+    :is_folder => "it's a folder"
+    :not_file => "it's not a file"
+    :busy => "already in use"
+    :denied => "permission denied"
+    :full => "the disk is full"
+    :read_only => "the disk is read-only"
+    :invalid => "its path isn't valid"
+    :other => "the disk failed"
+    else => error.reason.name.replace("_", " ")
+  }
+}

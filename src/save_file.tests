@@ -1,0 +1,109 @@
+import system { FakeDisk }
+
+with Fs, Disk, FileInfo, FileControl = FakeDisk.new()
+
+// A new game, but for this riff in its first bar.
+fn with_riff(riff: Int) -> Progress {
+  var game = Game.new()
+  game.attempts[0].toggle_hands(:play(riff))
+  game.progress()
+}
+
+fn opened(path: Path) -> SaveFile {
+  var file = SaveFile.new(path)
+  _ = file.load()
+  file
+}
+
+fn loaded(path: Path) -> Progress {
+  var file = SaveFile.new(path)
+  file.load().progress()
+}
+
+test "a missing file is a new game, and the next game gets what was saved last" {
+  expect loaded("save") == Game.new().progress() and not io.exists("save")
+  for riff in 1..=2 {
+    var file = opened("save")
+    expect file.save(with_riff(3)) is none and file.save(with_riff(riff)) is none
+    _ = take file
+    expect loaded("save") == with_riff(riff)
+  }
+}
+
+test "what can't be read is refused, and gets no lock file" {
+  io.make_folders("folder")
+  io.save("private", with_riff(1).encode())
+  file_details.chmod("private", 0)
+  expect loaded("folder") fails Refused {
+    file: "folder",
+    trouble: "it can't be read: it's a folder",
+  }
+
+  expect loaded("private") fails Refused { trouble: "it can't be read: permission denied", .. }
+  expect io.list_names(".") == ["folder", "private"]
+}
+
+test "a file is in use before and after it's saved, under any name, until its game ends" {
+  file_details.make_symlink("save", "link")
+  var file = opened(each("save", "link"))
+  if each(true, false) { expect file.save(with_riff(1)) is none }
+  expect loaded(each("save", "/here/save", "link")) fails Refused { trouble: "already in use", .. }
+  _ = loaded("other")
+  _ = take file
+  _ = loaded("save")
+}
+
+test "a full disk leaves the old save, and the next try can work" {
+  var file = opened("save")
+  expect file.save(with_riff(1)) is none
+  free = replace(edit Fs.free_bytes, 0)
+  expect file.save(with_riff(2)) == "the disk is full" and io.read("save") == with_riff(1).encode()
+  Fs.free_bytes = free
+  expect file.save(with_riff(3)) is none and io.read("save") == with_riff(3).encode()
+}
+
+test "wherever a save fails, the game still knows the file for its own" {
+  var file = opened("save")
+  if each(true, false) { expect file.save(with_riff(1)) is none }
+  Fs.failing_changes = [each(0..10)]
+  _ = file.save(with_riff(2))
+  Fs.failing_changes = []
+
+  latest = with_riff(each(1, 2, 3))
+  expect file.save(latest) is none
+  _ = take file
+  Disk.restart(each(0..4))
+  expect loaded("save") == latest
+}
+
+test "a file that appears, or is changed, is never written over" {
+  var file = opened("save")
+  if each(true, false) { expect file.save(with_riff(1)) is none }
+  theirs = each(with_riff(2).encode(), [])
+  io.save("save", theirs)
+  for riff in [3, 2, 1] { expect file.save(with_riff(riff)) == "another file is there" }
+  expect io.read("save") == theirs
+
+  io.remove("save")
+  expect file.save(with_riff(3)) is none
+}
+
+test "of two games that began with no folder, only the first to save gets the file" {
+  var first = opened("later/save"), second = opened("later/save")
+  expect first.save(with_riff(1)) == "its folder is missing" and not io.exists("later")
+  io.make_folders("later")
+  expect first.save(with_riff(1)) is none and second.save(with_riff(2)) == "already in use"
+  _ = take first
+  expect second.save(with_riff(2)) == "another file is there"
+}
+
+test "a folder that's removed and made again is locked again at the next save" {
+  io.make_folders("folder")
+  var file = opened("folder/save")
+  io.remove_tree("folder")
+  expect file.save(with_riff(1)) == "its folder is missing"
+  io.make_folders("folder")
+  expect file.save(with_riff(1)) is none
+  expect loaded("folder/save") fails Refused { trouble: "already in use", .. }
+  _ = take file
+}
