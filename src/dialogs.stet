@@ -93,7 +93,7 @@ fn ask_to_bring_back(edit game: Game) {
 }
 
 fn ask_to_quit() {
-  ui.text("Your plans will be lost.")
+  ui.text("Your latest changes will be lost.")
   look.key_row([("y", "quit"), ("Esc", "stay")])
   if ui.is_pressed(:char('y')) { ui.quit() }
 }

@@ -1,8 +1,7 @@
 // The whole evening: a plan for every song, and which one is on the screen.
 import ./attempt { Attempt }
-import ./progress { Damage, Progress }
+import ./progress { Damage, Progress, Saves }
 import ./set_list { songs }
-import ./stage { Move }
 
 pub type Dialog = rules | hint | clear | bring_back | quit
 
@@ -11,6 +10,7 @@ pub data Game {
   chosen: Size = 0,
   is_song_open: Bool = false,
   dialog: Dialog? = none,
+  save_trouble: Text? = none,  // why the latest try at saving failed
 } where chosen < attempts.size
 
 // No song but the one at `index` has been touched.
@@ -36,14 +36,15 @@ pub fn Game.progress(self) -> Progress {
   Progress { songs: @attempts.map(attempt => attempt.plans()) }
 }
 
-pub fn Game.covered_count(self) -> Int { @attempts.count(attempt => attempt.is_covered()) }
-
-// Whether any song's plan has a move in it, won or not.
-pub fn Game.has_plan(self) -> Bool {
-  claim result == not every attempt in @attempts { attempt.is_blank() }
-
-  @attempts.any(attempt => attempt.plan.any(move => move != Move {}))
+pub fn Game.save(edit self) {
+  @save_trouble = match Saves.save(@progress()) {
+    :saved => none
+    :not_saved(why) => why
+    :timed_out | :canceled | :malformed => "it was interrupted"
+  }
 }
+
+pub fn Game.covered_count(self) -> Int { @attempts.count(attempt => attempt.is_covered()) }
 
 pub fn Game.start_over(edit self) {
   claim @chosen == old @chosen and @differs_only_at(@chosen, old self)

@@ -1,7 +1,7 @@
 import sim
 import ./screen
 import ./solutions { solutions }
-import ./stage { Press }
+import ./stage { Move, Press }
 
 fn load(contents: [u8]) -> Game { Game.resume(progress.decode(contents)) }
 

@@ -2,18 +2,30 @@
 import sim
 import extra/term_ui as ui
 import extra/tui { Key, Mods }
+import ./fake_saves { FakeSaves }
 import ./game { Dialog, Game }
 import ./looper { Switch }
 import ./model
 import ./music { Instrument }
+import ./progress { Saves }
 import ./screen
 import ./set_list { songs }
 import ./solutions { solutions }
 import ./stage { Hands, Move, Press }
 import ./view
 
+with Saves = FakeSaves {}
+
 data Sheet { plan: List<Move>, best: List<Move>?, bar: Int, loop_index: Int, is_running: Bool }
-data State { sheets: List<Sheet>, chosen: Int, is_song_open: Bool, dialog: Dialog? }
+
+data State {
+  sheets: List<Sheet>,
+  chosen: Int,
+  is_song_open: Bool,
+  dialog: Dialog?,
+  is_saved: Bool,
+  save_tries: Int,
+}
 
 fn state_of(game: Game) -> State {
   sheets = game.attempts.map(each => {
@@ -26,7 +38,14 @@ fn state_of(game: Game) -> State {
     }
   })
 
-  State { sheets, chosen: game.chosen, is_song_open: game.is_song_open, dialog: game.dialog }
+  State {
+    sheets,
+    chosen: game.chosen,
+    is_song_open: game.is_song_open,
+    dialog: game.dialog,
+    is_saved: game.save_trouble is none,
+    save_tries: Saves.tries,
+  }
 }
 
 fn State.departure(self, index: Int) -> Int? {
@@ -36,9 +55,15 @@ fn State.departure(self, index: Int) -> Int? {
 
 fn State.quits_at(self, key: Key) -> Bool {
   if @dialog is some(dialog) { return dialog is :quit and key == :char('y') }
-  moves = @sheets.flat_map(sheet => sheet.plan)
-  is_blank = moves.all(move => move.hands is :rest and move.foot is none)
-  key == :char('q') and not @is_song_open and is_blank
+  key == :char('q') and not @is_song_open and (@is_saved or Saves.trouble is none)
+}
+
+fn State.work(self) -> List<(List<Move>, List<Move>?)> {
+  @sheets.map(sheet => (sheet.plan, sheet.best))
+}
+
+fn State.try_to_save(edit self) {
+  (@is_saved, @save_tries) = (Saves.trouble is none, @save_tries + 1)
 }
 
 fn State.press(edit self, key: Key) {
@@ -63,7 +88,10 @@ fn State.press(edit self, key: Key) {
       :home => @chosen = 0
       :end => @chosen = songs.size - 1
       :enter => @is_song_open = true
-      :char('q') => @dialog = :quit
+      :char('q') => {
+        @try_to_save()
+        @dialog = :quit
+      }
       else => {}
     }
   }
@@ -179,28 +207,39 @@ fn render(edit session: ui.Session, edit game: Game) -> Text {
   session.render((edit provider) => with ui.View = edit provider { view.show(edit game) }).text()
 }
 
-// Presses each key, where none stands for waiting a bar.
-fn check_keys(take game: Game, keys: [Key?]) {
+type Step = press(Key) | wait_a_bar | break_disk | mend_disk
+
+fn check_keys(take game: Game, steps: [Step]) {
   size = each((80, 24), (79, 20))  // The second is too small, which makes no difference to keys.
   var session = ui.Session.new(size), state = state_of(game)
   var shown = render(edit session, edit game)
-  for each_key in keys {
-    if each_key is some(key) {
-      session.send_event(:key(key, :plain))
-      if state.quits_at(key) {
-        _ = render(edit session, edit game)
-        expect session.has_quit()
-        return
-      }
+  for step in steps {
+    earlier = state.work()
+    match step {
+      :press(key) => {
+        session.send_event(:key(key, :plain))
+        if state.quits_at(key) {
+          _ = render(edit session, edit game)
+          expect session.has_quit()
+          return
+        }
 
-      state.press(key)
-    } else {
-      session.advance(600ms)
-      state.wait_a_bar()
+        state.press(key)
+      }
+      :wait_a_bar => {
+        session.advance(600ms)
+        state.wait_a_bar()
+      }
+      :break_disk => Saves.trouble = "the disk failed"
+      :mend_disk => Saves.trouble = none
     }
 
+    if state.work() != earlier { state.try_to_save() }
     shown = render(edit session, edit game)
     expect state_of(game) == state and not session.has_quit()
+    if state.is_saved and Saves.kept is some(kept) {
+      expect kept.songs.map(song => (song.plan, song.best)) == state.work()
+    }
   }
 
   // The screen shows the game as it stands, and keeps nothing of how it got there, but for how far
@@ -218,19 +257,23 @@ fn game_in_progress() -> Game {
   game
 }
 
-// The keys that lead from there to each screen.
-const openings: List<Text> = ["", "?", "q", "\r", "\r ", "\rh", "\rc", "\r?", "\rx", "\rxw"]
+// The keys that lead from there to each screen, if saving fails.
+const openings: List<Text> = [
+  "", "?", "\rxq", "\rxqq", "\r", "\r ", "\rh", "\rc", "\r?", "\rx", "\rxw",
+]
 
 test "each key does what the model says, on each screen" {
   set_time_limit(120s)
   opening = each(openings)
-  var keys =
-    opening.char_list().map(symbol => some(if symbol == '\r' { Key.enter } else { :char(symbol) }))
-  check_keys(game_in_progress(), keys + [each(all_keys()), none])
+  typed = opening.char_list()
+    .map(symbol => Step.press(if symbol == '\r' { :enter } else { :char(symbol) }))
+  last: List<Step> = [each(:break_disk, :mend_disk), :press(each(all_keys())), :wait_a_bar]
+  check_keys(game_in_progress(), [Step.break_disk] + typed + last)
 }
 
 test "a key with modifiers does nothing, but for stopping a run if Ctrl isn't among them" {
   set_time_limit(120s)
+  Saves.trouble = "the disk failed"
   var opened = game_in_progress(), session = ui.Session.new((80, 24))
   session.send_keys(each(openings))
   _ = render(edit session, edit opened)
@@ -251,11 +294,12 @@ test "a key with modifiers does nothing, but for stopping a run if Ctrl isn't am
 
 test "random keys do what the model says" (_run: u16) {
   set_time_limit(120s)
-  keys = List.filled_by(60, _ => match Sim.below(8) {
-    0 => none
-    1 => some(Key.enter)
-    else => sim.one_of(all_keys())
+  steps = List.filled_by(68, _ => match Sim.below(9) {
+    0 => Step.wait_a_bar
+    1 => :press(:enter)
+    2 => sim.one_of([Step.break_disk, :mend_disk])
+    else => :press(sim.one_of(all_keys()))
   })
 
-  check_keys(random_game(), keys)
+  check_keys(random_game(), [Step.break_disk] + steps)
 }

@@ -1,4 +1,4 @@
-// looper
+// looper [--save FILE]
 //
 // Runs One Foot on the Looper on the terminal until the player quits.
 must only panic explicitly
@@ -6,17 +6,27 @@ must only panic explicitly
 import cli
 import io
 import screen_io { ScreenIo }
+import settings
+import system
+import tasks
 import terminal
 import extra/term_ui as ui
+import server/mailbox
 import ./game { Game }
 import ./look
+import ./progress { Progress, Saves }
+import ./save_file { SaveFile }
 import ./view
 
 // The claims of view.show say when the game may quit, so nothing else gets to.
 claim never uses ui.quit except [view.show]
 
 // One Foot on the Looper: a silent puzzle about covering for a whole band with a loop pedal.
-data Options is cli.Cli {}
+data Options {
+  save: cli.File?,  // keep plans and bests in FILE, and not in .looper-save in your home folder
+}
+
+Options is cli.Cli { save as "--save FILE" }
 
 // How long the program has to finish after a signal such as SIGTERM.
 const time_to_stop = 5s
@@ -38,10 +48,37 @@ fn run_on_screen(edit game: Game) -> ui.Ending {
   ending
 }
 
+// term_ui runs the view in a task of its own, which can't hold the file's lock. So another task
+// owns the file, and the view waits for its reply.
+shared port SaveRequests = mailbox.Mailbox<Progress, Text?>
+
+data ByMailbox {}
+
+ByMailbox is Saves {
+  fn save(self, latest: Progress) -> Saves.save {
+    trouble = mailbox.call(SaveRequests, latest) catch _ { return :canceled }
+    if trouble is some(why) { :not_saved(why) } else { :saved }
+  }
+}
+
+fn play(edit game: Game, edit file: SaveFile) -> ui.Ending {
+  with SaveRequests = mailbox.new(), Saves = ByMailbox {} {
+    tasks.cancel_when_with(
+      edit file,
+      () => run_on_screen(edit game),
+      lent => mailbox.serve(SaveRequests, latest => lent.save(latest)),
+    )
+  }
+}
+
 fn main() -> u8 {
-  _ = cli.read<Options>("looper") catch e { return cli.report(e) }
-  var game = Game.new()
-  ending = run_on_screen(edit game) catch e {
+  given = cli.read<Options>("looper") catch e { return cli.report(e) }
+  var file = SaveFile.new(given.save?.path() else settings.path("HOME/.looper-save"))
+  var game = file.load() catch e {
+    return io.report(1, system.unquoted_line("looper: {e.file}: {e.trouble}"))
+  }
+
+  ending = play(edit game, edit file) catch e {
     return io.report(1, "looper: can't use the terminal: {e}")
   }
 

@@ -1,9 +1,11 @@
 // These tests run the real main on a fake terminal. Time is simulated, so waiting takes no time.
+// HOME isn't set, so main has nowhere to save.
 import sim
 import sockets { FakeSignals }
-import system { FakeEnv, FakeLog, FakeStdin, FakeStdout }
+import system { FakeDisk, FakeEnv, FakeLog, FakeStdin, FakeStdout }
 import unix { FakeTerminal }
 import extra/tui { Color }
+import ./fake_saves { FakeSaves }
 import ./game { Dialog }
 import ./look
 import ./music { Instrument, Part }
@@ -12,7 +14,9 @@ import ./set_list { songs }
 import ./solutions { solutions }
 
 with Env = FakeEnv.new(),
+  Fs, Disk, FileInfo, FileControl = FakeDisk.new(),
   Log = FakeLog.new(),
+  Saves = FakeSaves {},
   Signals = FakeSignals.new(),
   Stdin = FakeStdin { input: [], stays_open: true },
   Stdout, Console = FakeStdout.new(),
@@ -27,7 +31,7 @@ test "q quits, and the terminal is put back" {
   expect Stdout.out.contains("Soundcheck")
 }
 
-test "one q too many doesn't end a game that has a plan" {
+test "one q too many doesn't end a game that has a plan which isn't saved" {
   run_as_written()
   Stdin.after(1s, "\r1qq")
   Stdin.after(2s, "\x03")

@@ -8,6 +8,10 @@ pub data Progress { songs: List<Plans> }
 
 pub Progress is Json { is_saved = true }
 
+pub port Saves {
+  save(latest: Progress) keeps within forever -> saved | not_saved(why: Text)
+}
+
 pub table Damage  | message: Str {
   empty           | "it's empty"
   cut_short       | "it's cut short or damaged"

@@ -3,8 +3,10 @@ import sim
 import extra/term_ui as ui
 import extra/tui { Color, Frame, Run }
 import ./attempt { Attempt }
+import ./fake_saves { FakeSaves }
 import ./game { Game }
 import ./model
+import ./progress { Saves }
 import ./set_list { songs }
 import ./solutions { solutions }
 import ./stage { Move }
@@ -48,7 +50,9 @@ pub fn draw(attempt: Attempt, size: (Int, Int)) -> List<Row> {
 
 pub fn draw_game(take game: Game, size: (Int, Int)) -> List<Row> {
   var session = ui.Session.new(size)
-  rows_of(session.render((edit provider) => with ui.View = edit provider { view.show(edit game) }))
+  rows_of(session.render((edit provider) => with ui.View = edit provider, Saves = FakeSaves {} {
+    view.show(edit game)
+  }))
 }
 
 pub fn rows_of(frame: Frame) -> List<Row> {

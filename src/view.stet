@@ -1,8 +1,10 @@
 // The whole screen, which is either the set list or a song.
 import extra/term_ui as ui
+import extra/tui { Run }
 import ./dialogs
 import ./game { Game }
 import ./look
+import ./progress { Saves }
 import ./set_list_screen
 import ./song_screen
 
@@ -49,36 +51,56 @@ pub fn show(edit game: Game) {
     every index, attempt in game.attempts { attempt.plan == (old game.attempts)[index].plan }
   }
 
-  // Quitting takes a plain y in answer to the question that q asks, unless every plan is blank.
+  // Quitting takes a plain y in answer to the question that q asks, unless the latest save worked.
   claim before ui.quit {
     (last ui.is_pressed(key, mods) returned true
         and key == :char('y')
         and mods is :plain
         and (old game.dialog == :quit or ui.is_pressed(:char('q')) returned true))
-      or (song_screen.no_planning_key_was_pressed()
-        and every attempt in old game.attempts { attempt.is_blank() })
+      or (Saves.save never called and old game.save_trouble is none)
+      or last Saves.save returned :saved
   }
 
   ui.with_size((columns, rows) => {
+    earlier = game.progress()
     ui.column(height: :fill, style: look.backdrop, () => {
       if game.is_song_open { open_song(edit game) } else { set_list_screen.show(edit game) }
       if ui.is_pressed(:char('?')) { game.dialog = :rules }
       if game.dialog is some(dialog) { dialogs.show(edit game, dialog) }
     })
 
-    // This comes last, so that it covers a box too.
-    if columns < needed_columns or rows < needed_rows { too_small_notice(columns) }
+    // Nothing is painted until this returns, so a change is saved before it's seen.
+    if game.progress() != earlier { game.save() }
+
+    // These come last, so that they cover a box too.
+    notices(game.save_trouble, columns, rows)
   })
 }
 
 const needed_columns = 80
 const needed_rows = 24
 
-// It's on a canvas, since a label that didn't fit would lose a letter to an ellipsis.
-fn too_small_notice(columns: Size) {
-  notice = "Too small: needs {needed_columns} by {needed_rows}".pad_end(columns)
-  ui.overlay(:top_left, width: :fixed(columns), height: :fixed(1), () => {
-    ui.canvas((edit frame) => frame.put(0, 0, notice, look.block(look.backdrop.color)))
+fn notices(save_trouble: Text?, columns: Size, rows: Size) {
+  var lines = List<Run>()
+  if columns < needed_columns or rows < needed_rows {
+    text = "Too small: needs {needed_columns} by {needed_rows}".pad_end(columns)
+    lines.push(Run { text, style: look.block(look.backdrop.color) })
+  }
+
+  if save_trouble is some(why) {
+    lines.push(Run { text: "Not saved: {why}", style: look.block(look.red) })
+  }
+
+  top = lines.first() else return
+  width = min(top.text.char_count(), columns)
+
+  // They're on a canvas, since a label that didn't fit would lose a letter to an ellipsis.
+  ui.overlay(:top_right, width: :fixed(width), height: :fixed(lines.size), () => {
+    ui.canvas(
+      (edit frame) => for row, line in lines {
+        frame.put(0, row, line.text.pad_end(width), line.style)
+      }
+    )
   })
 }
 

@@ -1,8 +1,11 @@
 // A Session runs the view with no terminal.
+import ./fake_saves { FakeSaves }
 import ./notation { plan_of }
 import ./set_list { songs }
 import ./solutions { solutions }
 import ./stage { Move }
+
+with Saves = FakeSaves {}
 
 const left = "\x1b[D"
 const right = "\x1b[C"
@@ -281,12 +284,13 @@ test "clearing one song's plan leaves the songs before and after it" {
 }
 
 test "holding q comes to rest at the question, and the win is still there after staying" {
+  Saves.trouble = "the disk is full"
   var game = Game.new(), session = ui.Session.new((80, 24))
   set_list = press(edit session, edit game, "\rr1,2,rs,,1,1,2,3q")
   expect set_list.contains("★  1  Soundcheck")
 
   asked = press(edit session, edit game, "q".repeat(each(19, 20)))
-  expect asked.contains("╭ Quit? ─") and asked.contains("Your plans will be lost.")
+  expect asked.contains("╭ Quit? ─") and asked.contains("Your latest changes will be lost.")
   expect asked.contains("y quit  Esc stay")
   expect press(edit session, edit game, each("\r", "n", "\x1b")) == set_list
   expect not session.has_quit()
@@ -295,7 +299,8 @@ test "holding q comes to rest at the question, and the win is still there after 
   expect session.has_quit()
 }
 
-test "one press in another song's last bar is worth asking about, and only a plain y answers" {
+test "one unsaved press in another song's last bar is worth asking about, and only a plain y answers" {
+  Saves.trouble = "the disk is full"
   var game = Game.new(), session = ui.Session.new((80, 24))
   _ = press(edit session, edit game, "{end}\r{end}mq{home}q")
   session.send_keys("\x1by\x19")  // Alt-y and Ctrl-Y
@@ -306,9 +311,9 @@ test "one press in another song's last bar is worth asking about, and only a pla
   expect reopened.contains("In bar 22 she") and reopened.contains("mutes loop A")
 }
 
-test "q quits at once if every plan is blank, however it got that way" {
+test "q quits at once if nothing has changed, or every change is saved" {
   var game = Game.new(), session = ui.Session.new((80, 24))
-  _ = press(edit session, edit game, each("q", "\r11qq", "\r1cyqq", "\r,mxqq"))
+  _ = press(edit session, edit game, each("q", "\r11qq", "\r1cyqq", "\r,mxqq", "\r{win}qq"))
   expect session.has_quit()
 }
 
@@ -363,6 +368,7 @@ const openings: List<Text> = ["", "?", "\r1qq", "\r", "\r1,2 ", "\r?", "\rh", "\
 
 // Starts at the first size, and is resized to each of the others.
 fn check_notice(opening: Str, sizes: [(Int, Int)]) {
+  Saves.trouble = "the disk is full"  // Otherwise "Quit?" wouldn't open.
   var game = Game.new(), session = ui.Session.new(sizes[0])
   _ = press(edit session, edit game, opening)
   opened = copy game
@@ -412,4 +418,32 @@ test "a song can be won and run through under the notice, and a resize loses not
   }
 
   expect render(edit session, edit game) == won
+}
+
+// Otherwise a plan could be seen, and then lost, with no warning.
+test "no box or notice hides that the game isn't saved" (columns: Columns, lines: Rows) {
+  Saves.trouble = "the disk is full"
+  var game = Game.new(), session = ui.Session.new((columns, lines))
+  shown = press(edit session, edit game, "\r3xq{each(openings)}").lines()
+  warning = "Not saved: the disk is full"
+  if columns >= 80 and lines >= 24 {
+    expect shown[0].ends_with(warning)
+  } else if lines > 1 {
+    expect shown[1] == warning.first_bytes(columns).trim_end()
+  }
+}
+
+test "the longest reason fits beside each song's title and presses, until a save works" {
+  index = each(0..songs.size)
+  song = songs[index]
+  Saves.trouble = "its folder is missing"
+  var game = Game.new(), session = ui.Session.new((80, 24))
+  keys = "{down.repeat(index)}\r{keys_for(solutions()[index])}cy{"m,".repeat(song.bars.size)}"
+  heading = "{song.title} Presses {song.bars.size}, best {song.par}, par {song.par}"
+  expect rows(press(edit session, edit game, keys))[0]
+    == "{heading} Not saved: its folder is missing"
+
+  Saves.trouble = none
+  expect press(edit session, edit game, left).contains("Not saved")
+  expect rows(press(edit session, edit game, "1"))[0] == heading
 }

@@ -20,6 +20,7 @@ fn main() {
     output: :terminal,
     rows: 24,
     columns: 80,
+    settings: [exec.EnvVar { name: "HOME", value: "." }],  // A script starts in an empty folder.
     input_permit: exec.any_input(),
   }
 
@@ -35,8 +36,6 @@ fn main() {
   terminal.add("q".bytes)
   wait_for(terminal, edit screen, "1 of 12 covered")
   terminal.add("q".bytes)
-  wait_for(terminal, edit screen, "Quit?")
-  terminal.add("y".bytes)
 
   // Read to the end, since it can't end while the terminal's buffer is full.
   while tasks.limit_waits(10s, () => terminal.next()) is not none {}

@@ -1,0 +1,17 @@
+// Stands in for the save file, in tests of the screen and the keys.
+import ./progress { Progress, Saves }
+
+pub shared type FakeSaves {
+  pub trouble: Text? = none,
+  pub tries: Int = 0,
+  pub kept: Progress? = none,
+}
+
+pub FakeSaves is Saves {
+  fn save(edit self, latest: Progress) -> Saves.save {
+    @tries += 1
+    if @trouble is some(why) { return :not_saved(why) }
+    @kept = latest
+    :saved
+  }
+}
