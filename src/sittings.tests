@@ -1,0 +1,174 @@
+// These run whole games, one after another or side by side, on a simulated machine.
+import extra/tui
+import server/scenarios {
+  HostProcess, becomes_true, main_host, read_file, start_command, write_file,
+}
+import ./main
+
+const win = "r1,2,rs,,1,1,2,3"
+const down = "\x1b[B"
+const home = "\x1b[H"
+const end = "\x1b[F"
+
+fn on_machine(scene: fn()) {
+  scenarios.run(main.main, autostart: false, settings: ["HOME=/home/me"], () => {
+    make_folder("/home/me")
+    scene()
+  })
+}
+
+fn make_folder(path: Str) { main_host().edit_disk(disk => disk.folders[path] = true) }
+
+fn screen(game: HostProcess) -> Text {
+  var pane = tui.Pane.new(80, 24, 0)
+  output = game.terminal_output()
+  _ = pane.push(output.bytes.cut_bytes("\x1b[?1049l").0)  // That's where it leaves the full screen.
+  pane.frame(0).text()
+}
+
+// Types the keys, where a comma stands for the right arrow, and waits for the text to show.
+fn press(game: HostProcess, keys: Str, expected: Str) {
+  game.type_text(keys.replace(",", "\x1b[C"))
+  expect becomes_true(2s, () => screen(game).contains(expected))
+}
+
+fn start(arguments: Str, covered: Int = 0) -> HostProcess {
+  game = start_command(arguments, has_terminal: true)
+  expect becomes_true(2s, () => screen(game).contains(" {covered} of 12 covered"))
+  game
+}
+
+fn quit(game: HostProcess, keys: Str) {
+  game.type_text(keys)
+  expect game.wait_for_exit(2s) == 0
+}
+
+fn expect_refusal(file: Str, trouble: Str) {
+  refusal = scenarios.CommandResult { exit_code: 1, stderr: "looper: {file}: {trouble}\n" }
+  expect scenarios.run_command("--save {file}") == refusal
+}
+
+// Wins Soundcheck with no option, quits, and returns the save.
+fn first_win() -> Text {
+  game = start("")
+  press(game, "\r{win}", "That's the song!")
+  quit(game, "qq")
+  read_file("/home/me/.looper-save") else panic("nothing was saved")
+}
+
+test "the save is in the home folder, unless another is given" with scenarios {
+  on_machine(() => {
+    _ = first_win()
+    quit(start("--save other"), "q")
+    quit(start("", covered: 1), "q")
+    expect read_file("other") is none
+  })
+}
+
+test "every plan and best that was shown is back after a kill" with scenarios {
+  on_machine(() => {
+    killed = start("")
+    press(killed, "\r{win}x\r", "Bar 8 is missing Sax 3")
+    press(killed, "q", "1 of 12 covered")
+    press(killed, "{end}\r{end}{down}m", "mutes loop B")
+    killed.signal(:kill)
+
+    game = start("", covered: 1)
+    expect screen(game).contains("★★  1  Soundcheck")
+    press(game, "\r", "Bumper to Bumper  Presses 0, par 4")
+    press(game, "q{home}\r", "Bar 8 is missing Sax 3")
+    press(game, "wy", "That's the song!")
+    press(game, "q{end}\r", "In bar 1 she rests at the keys.")
+    expect screen(game).contains("▸ Loop A")
+    press(game, end, "In bar 22 she rests at the keys, and mutes loop B.")
+    quit(game, "qq")
+  })
+}
+
+test "a file that's cut short, empty or not a save is named, and left as it was" with scenarios {
+  on_machine(() => {
+    whole = first_win()
+    files: List<(Text, Text)> = [
+      (whole.first_bytes(whole.size / 2), "it's cut short or damaged"),
+      ("", "it's empty"),
+      ("hello", "it's not a save"),
+    ]
+    for (contents, trouble) in files {
+      write_file("bad", contents)
+      expect_refusal("bad", trouble)
+      expect read_file("bad") == contents
+    }
+  })
+}
+
+test "a second game on one file is refused, until the first is killed" with scenarios {
+  on_machine(() => {
+    first = start("--save mine")
+    expect_refusal("mine", "already in use")
+    quit(start("--save other"), "q")
+    first.signal(:kill)
+    quit(start("--save mine"), "q")
+  })
+}
+
+// Plans a bar while the save's folder is missing, stays at "Quit?", and then makes the folder.
+fn game_with_late_folder() -> HostProcess {
+  game = start("--save later/save")
+  press(game, "\r1", "Not saved: its folder is missing")
+  press(game, "qq", "Your latest changes will be lost.")
+  game.type_text("\x1b")
+  expect becomes_true(2s, () => not screen(game).contains("Quit?"))
+  expect screen(game).contains("Not saved: its folder is missing")
+  make_folder("later")
+  game
+}
+
+test "q tries again, and quits at once if that works" with scenarios {
+  on_machine(() => {
+    quit(game_with_late_folder(), "q")
+    next = start("--save later/save")
+    press(next, "\r", "In bar 1 she plays guitar riff 1.")
+    quit(next, "qq")
+  })
+}
+
+test "q doesn't write over a save that has turned up since the start" with scenarios {
+  on_machine(() => {
+    theirs = first_win()
+    game = game_with_late_folder()
+    write_file("later/save", theirs)
+    press(game, "q", "Quit?")
+    quit(game, "y")
+    expect read_file("later/save") == theirs
+  })
+}
+
+test "through a kill, a power cut or a bad disk, nothing that was shown as saved is lost"
+    with scenarios {
+  set_time_limit(120s)
+  on_machine(() => {
+    game = start("")
+    press(game, "\rr1,2,rs,,1,1,2,r", "Presses 3, par 2")
+
+    // The keys 3, r and r lead from each of these to the next.
+    tallies: List<Text> = ["3, par", "3, best 3", "2, best 2", "3, best 2"]
+    var shown_as_saved = 0
+    simulate(
+      () => for key in ["3", "r", "r"] {
+        game.type_text(key)
+        scenarios.wait(1s)
+        shown = screen(game)
+        if not shown.contains("Not saved") {
+          shown_as_saved = tallies.find_where(tally => shown.contains(tally)) else panic("no tally")
+        }
+      }
+    )
+
+    game.signal(:kill)
+    scenarios.power_loss()
+    next = start_command("", has_terminal: true)
+    press(next, "{home}\r", "Presses")
+    expect tallies[shown_as_saved..].any(tally => screen(next).contains(tally))
+    quit(next, "qq")
+  })
+}
