@@ -15,23 +15,35 @@ pub type Attempt {
   pub readonly is_running: Bool = false,  // The bars are going by on their own.
 }
   claim @plan.size == @song.bars.size and @bar < @plan.size and @loop_index < @song.loop_count
-  // The plan never presses a switch that this song's pedal doesn't have.
-  claim every move in @plan {
-    if move.foot is some(press) { press.loop_index < @song.loop_count }
-  }
+  claim can_be_typed(@song, @plan)
   // Whatever is done, the song stays the same, and so does the plan for every other bar.
   claim every method { @differs_only_at(old @bar, old self) }
-  claim if @best is some(best) { wins(@song, best) }
-  claim every method { @keeps_or_beats(old @best) }
+  // A best wins its song. A new one is the player's own plan, and has fewer presses than the last.
+  claim if @best is some(best) { wins(@song, best) and can_be_typed(@song, best) }
+  claim every method {
+    (@best == old @best or @best == @plan) and is_same_or_better(@best, old @best)
+  }
+
+// It never presses a switch, or picks up an instrument, that this song doesn't have.
+pub spec fn can_be_typed(song: Song, plan: [Move]) -> Bool {
+  every move in plan {
+    (if move.foot is some(press) { press.loop_index < song.loop_count })
+      and if move.hands is :pick_up(picked) { song.instruments().has(picked) }
+  }
+}
 
 pub spec fn wins(song: Song, plan: [Move]) -> Bool {
   plan.size == song.bars.size and perform(song, plan) returns _ and perform(song, plan).is_win()
 }
 
-// The best is still `earlier`, unless it's now the plan, and that has fewer presses.
-pub spec fn Attempt.keeps_or_beats(self, earlier: List<Move>?) -> Bool {
-  @best == earlier
-    or (@best == @plan and if earlier is some(beaten) { presses(@plan) < presses(beaten) })
+pub spec fn is_same_or_better(best: List<Move>?, earlier: List<Move>?) -> Bool {
+  beaten = earlier else return true
+  best is some(plan) and (plan == beaten or presses(plan) < presses(beaten))
+}
+
+// If the plan wins, there's a best that's at least as good.
+spec fn Attempt.has_counted_plan(self) -> Bool {
+  if wins(@song, @plan) { @best is some(best) and presses(best) <= presses(@plan) }
 }
 
 pub spec fn Attempt.differs_only_at(self, bar: Int, earlier: Attempt) -> Bool {
@@ -80,6 +92,11 @@ fn check_moves(song: Song, plan: [Move]) {
 }
 
 pub fn Attempt.plans(self) -> Plans { Plans { title: @song.title, plan: @plan, best: @best } }
+
+// Whatever the player has done, the checks on a save accept it.
+pub proof fn own_plans_resume(attempt: Attempt) {
+  claim Attempt.resume(attempt.song, attempt.plans()) succeeds
+}
 
 // Returns it with a blank plan, at the first bar and loop.
 pub fn Attempt.cleared(self) -> Attempt {
@@ -145,8 +162,10 @@ pub fn Attempt.choose_next_loop(edit self) {
 
 // Plans this for her hands in the current bar, or takes it back if it's what was planned.
 pub fn Attempt.toggle_hands(edit self, hands: Hands) {
+  require if hands is :pick_up(picked) { @song.instruments().has(picked) }
   claim @bar == old @bar and @plan[@bar].foot == (old @plan)[@bar].foot
   claim @plan[@bar].hands == if (old @plan)[@bar].hands == hands { :rest } else { hands }
+  claim @has_counted_plan()
 
   edit move = @plan[@bar]
   move.hands = if move.hands == hands { :rest } else { hands }
@@ -162,6 +181,8 @@ pub fn Attempt.toggle_switch(edit self, switch: Switch) {
     @plan[@bar].switch_on(old @loop_index) == switch
   }
 
+  claim @has_counted_plan()
+
   press = Press { loop_index: @loop_index, switch }
   edit move = @plan[@bar]
   move.foot = if move.foot == press { none } else { press }
@@ -170,6 +191,7 @@ pub fn Attempt.toggle_switch(edit self, switch: Switch) {
 
 pub fn Attempt.erase_bar(edit self) {
   claim @bar == old @bar and @plan[@bar].hands is :rest and @plan[@bar].foot is none
+  claim @has_counted_plan()
 
   @plan[@bar] = Move {}
   @keep_if_best()

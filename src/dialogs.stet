@@ -31,6 +31,7 @@ pub fn show(edit game: Game, dialog: Dialog) {
   // Only the two questions about a plan can touch one, and only the chosen song's.
   claim if dialog is not :clear | :bring_back { identical(game.attempts, old game.attempts) }
   claim game.chosen == old game.chosen and game.differs_only_at(game.chosen, old game)
+  claim game.attempts[game.chosen].best == (old game.attempts)[game.chosen].best
 
   title = match dialog {
     :rules => "How to play"

@@ -33,6 +33,10 @@ pub fn Game.resume(saved: Progress) -> Game {
 }
 
 pub fn Game.progress(self) -> Progress {
+  claim result.songs.size == @attempts.size and every index, attempt in @attempts {
+    result.songs[index].plan == attempt.plan and result.songs[index].best == attempt.best
+  }
+
   Progress { songs: @attempts.map(attempt => attempt.plans()) }
 }
 
@@ -50,6 +54,7 @@ pub fn Game.start_over(edit self) {
   claim @chosen == old @chosen and @differs_only_at(@chosen, old self)
   claim @attempts[@chosen].is_blank()
   claim identical(@attempts[@chosen].song, (old @attempts)[@chosen].song)
+  claim @attempts[@chosen].best == (old @attempts)[@chosen].best
 
   @attempts[@chosen] = @attempts[@chosen].cleared()
 }
@@ -57,6 +62,7 @@ pub fn Game.start_over(edit self) {
 pub fn Game.bring_back_best(edit self) {
   claim @chosen == old @chosen and @differs_only_at(@chosen, old self)
   claim if (old @attempts)[@chosen].best is some(best) { @attempts[@chosen].plan == best }
+  claim @attempts[@chosen].best == (old @attempts)[@chosen].best
 
   if @attempts[@chosen].back_at_best() is some(attempt) { @attempts[@chosen] = attempt }
 }

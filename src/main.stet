@@ -21,6 +21,9 @@ import ./view
 // The claims of view.show say when the game may quit, so nothing else gets to.
 claim never uses ui.quit except [view.show]
 
+// It makes no folders and removes nothing.
+claim never uses files except [files.read, io.lock, io.update]
+
 // One Foot on the Looper: a silent puzzle about covering for a whole band with a loop pedal.
 data Options {
   save: cli.File?,  // keep plans and bests in FILE, and not in .looper-save in your home folder

@@ -33,3 +33,5 @@ pub fn decode(contents: [u8]) -> Progress {
     fail if begins_as_save { Damage.cut_short } else { Damage.not_a_save }
   }
 }
+
+pub proof fn reads_back(saved: Progress) { claim decode(saved.encode()) == saved }

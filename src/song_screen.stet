@@ -1,7 +1,7 @@
 // The screen on which one song is planned, and its keys.
 import extra/term_ui as ui
 import extra/tui { Key, Run, Style }
-import ./attempt { Attempt }
+import ./attempt { Attempt, is_same_or_better }
 import ./look { ink }
 import ./pedal_view
 import ./performance { Performance }
@@ -22,6 +22,7 @@ pub fn show(edit attempt: Attempt) {
   // A key changes only the bar that the player is looking at, and nothing during a run-through.
   claim attempt.differs_only_at(attempt.bar, old attempt)
   claim if old attempt.is_running { attempt.plan == old attempt.plan }
+  claim is_same_or_better(attempt.best, old attempt.best)
 
   ui.with_size((columns, rows) => draw(attempt, columns, rows))
   if attempt.is_running { return run_through(edit attempt) }
@@ -115,7 +116,7 @@ fn run_through(edit attempt: Attempt) {
 }
 
 fn stepping_keys(edit attempt: Attempt) {
-  claim attempt.plan == old attempt.plan
+  claim attempt.plan == old attempt.plan and attempt.best == old attempt.best
 
   if ui.is_pressed(:char(' ')) { attempt.start_run() }
   if ui.is_pressed(:left) { attempt.step_to(attempt.bar - 1) }
@@ -132,6 +133,7 @@ fn stepping_keys(edit attempt: Attempt) {
 
 fn planning_keys(edit attempt: Attempt) {
   claim attempt.bar == old attempt.bar and attempt.differs_only_at(attempt.bar, old attempt)
+  claim is_same_or_better(attempt.best, old attempt.best)
 
   for index, digit in ['1', '2', '3'] {
     if ui.is_pressed(:char(digit)) { attempt.toggle_hands(:play(index + 1)) }

@@ -1,6 +1,7 @@
 // The whole screen, which is either the set list or a song.
 import extra/term_ui as ui
 import extra/tui { Run }
+import ./attempt { is_same_or_better }
 import ./dialogs
 import ./game { Game }
 import ./look
@@ -49,6 +50,19 @@ pub fn show(edit game: Game) {
       and Game.bring_back_best never called
       and song_screen.no_planning_key_was_pressed() {
     every index, attempt in game.attempts { attempt.plan == (old game.attempts)[index].plan }
+  }
+
+  // A best is never lost, and only one with fewer presses takes its place.
+  claim every index, attempt in game.attempts {
+    is_same_or_better(attempt.best, (old game.attempts)[index].best)
+  }
+
+  // Unless it says "Not saved", every plan and best has just been saved, or already was.
+  claim if game.save_trouble is none {
+    (last Saves.save(latest) returned :saved and latest == game.progress())
+      or (Saves.save never called
+        and old game.save_trouble is none
+        and game.progress() == (old game).progress())
   }
 
   // Quitting takes a plain y in answer to the question that q asks, unless the latest save worked.
@@ -106,6 +120,7 @@ fn notices(save_trouble: Text?, columns: Size, rows: Size) {
 
 fn open_song(edit game: Game) {
   claim game.differs_only_at(old game.chosen, old game)
+  claim is_same_or_better(game.attempts[old game.chosen].best, old game.attempts[game.chosen].best)
 
   song_screen.show(edit game.attempts[game.chosen])
   if ui.is_pressed(:enter) and game.attempts[game.chosen].performance().is_win() { game.move_on() }
