@@ -48,7 +48,8 @@ None.
 - The save is written only when a plan or a best changes, so a new game has no file until then.
 - A save that's unreadable, empty, cut short or not a save, or has a move that the keys couldn't make
   or a best that doesn't win, is named with its trouble in one line on standard error, with status 1.
-  So is one that's "already in use", under any name that leads to it by symbolic links.
+  So is one that's "already in use", under any name that leads to it by symbolic links. A hard link
+  counts as another save.
 - After a save fails, every screen says "Not saved", and why, until one works. That's on the top row,
   or the second in a window that's too small. Each change tries again, as does q on the set list.
 - A game that can't make its lock file, as in a missing or read-only folder, still starts. It saves

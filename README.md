@@ -8,7 +8,12 @@ matches the song's colored bars. The first bar that departs from the song is mar
     tmp/main
 
 It's laid out for 80 by 24 or larger, and says so in a smaller window. It works in 256 colors, 16 or
-none. Nothing is saved when you quit.
+none.
+
+Each change is saved as you make it, in `.looper-save` in your home folder, or in the file that you
+give with `--save FILE`. If that fails, the screen says "Not saved", and why. One game at a time can
+use a save. It locks an empty file beside it, whose name ends in `.lock`, and which is harmless when
+it's left behind.
 
 ## How to play
 In each bar she plays one riff, rests, or spends the bar picking up another instrument. She can also
@@ -24,9 +29,13 @@ press one switch, which acts on the bar's first beat.
 | u | Undo the loop's latest layer. |
 | ↑ ↓ | Choose the loop that r, m and u act on, if the song has two. |
 | x, c | Erase this bar, or clear the whole plan. Pressing a move's key again also takes it back. |
+| w | Bring back your best win of this song, in place of the plan. It asks first. |
 | Space, f | Run through the plan from the top, or go straight to the ✗. |
 | h, ? | Show the song's hint, or the rules. |
-| Esc or q | Go back to the set list, where q quits. It asks first if you have a plan. |
+| Esc or q | Go back to the set list, where q quits. It asks first if it can't save your changes. |
+
+Your win with the fewest switch presses is kept as your best, and earns a ★ that editing can't lose.
+Par is the fewest that can win, and a best at par earns ★★.
 
 To win the first song, press Enter, and then `r 1 → 2 → r s → → 1 → 1 → 2 → 3`.
 
@@ -47,10 +56,20 @@ The pedal, for any song and plan:
 Your plans, whatever is pressed:
 - A plan is cleared only by y, in answer to "Start over?". Clearing empties the chosen song's plan,
   and touches no other.
+- A plan is replaced by its best only by y, in answer to "Bring back your best?", and only in that song.
 - Otherwise only a planning key changes a plan: a riff, an instrument, a switch or erase. It changes
   only the current bar, and nothing during a run-through.
-- While any plan has a move, the game quits only at a plain y, in answer to "Quit?". Ctrl-C and
-  signals end it from outside, without asking.
+- While the latest try at saving has failed, the game quits only at a plain y, in answer to "Quit?".
+  Ctrl-C and signals end it from outside, without asking.
+
+Your bests and your save:
+- Every best wins its song, even one that was loaded. It's never lost, and is replaced only by your
+  plan, when that has fewer presses. After an edit that wins, there's a best that's at least as good.
+- When a key changes a plan or a best, all of them are handed to the save file before that key is
+  done with. Unless the file answers that they're saved, the game notes that they aren't. Writing the
+  file and showing "Not saved" are only tested.
+- A save's text reads back as what was written, and loading gives just those plans and bests. The
+  checks on a song's moves and best accept whatever you can have made.
 
 And no index, conversion or arithmetic in the game's own code can panic, but for the one count below.
 
@@ -59,10 +78,16 @@ would keep them too. They take the term_ui library's word for which key was pres
 
 ## What's only tested
 - Every song can be won, from the keyboard. The plans are in src/solutions.tests, so don't look.
+- Each song can be won at par, and not under it. A test searches every plan, with the game's own pedal.
 - The pedal agrees with a separate model of the rules, on random plans.
 - What each key does, and where a run-through stops. Each key is compared with a model on each
   screen, and so are random runs of keys. With Alt or Ctrl held, no key changes a plan.
-- That q opens "Quit?" when there's a plan and quits when there's none, and which keys close the box.
+- That q tries a failed save again, and opens "Quit?" only if that fails, and which keys close the box.
+  No other key saves unless it changes something.
+- What was shown without "Not saved" comes back after a kill, a power cut or a disk error in the middle
+  of a save. That's on a simulated machine, and the built game is also killed and resumed.
+- A damaged save, or one that's in use, is refused, and someone else's file isn't written over. The
+  game looks just before it replaces the file, so another program's write in that instant can be lost.
 - All that's drawn. Each cell of the timeline and of the loops' panels, with its color and the ✗, is
   compared with the model on random plans and screen sizes. The sentences, hints and set list have
   examples.
