@@ -1,7 +1,8 @@
 # Notes
 
 ## Open questions
-None.
+- Should z also take back a best that its edit earned? The ticket says "as if I had never pressed it",
+  but doesn't name bests, and rule 14 lets only a better win replace one. So the best stays.
 
 ## Rules that must always hold
 1. She plays at most one instrument, the one she's holding, and presses at most one switch in a bar.
@@ -11,7 +12,8 @@ None.
 5. Any plan that produces the song wins. Any other is marked at the first bar that departs from it.
 6. Every song on the set list can be won.
 7. The loops that I see at a bar are the ones that my plan leads to, however I stepped there.
-8. Only a planning key edits a plan, and only in the bar that I'm on. A run-through changes nothing.
+8. Only a planning key edits a plan, and only in the bar that I'm on. Only z takes me back to an edit
+   and reverses it. A run-through changes nothing.
 9. Nothing that I do in one song changes another's plan or best, and a plan is cleared or replaced
    only after I say yes.
 10. The timeline shows every part that's heard, each instrument has its own colors, and each loop's
@@ -26,6 +28,8 @@ None.
     without "Not saved".
 17. The game never writes over a file that it hasn't loaded or made, and doesn't start on one that's
     damaged or in use.
+18. Any number of edits, followed by as many presses of z, leaves my plan exactly as it was before them.
+19. One z changes at most one bar of one plan, and I'm then looking at that bar.
 
 ## Other rules that a player would notice
 - She walks on holding the instrument that opens the song.
@@ -38,7 +42,10 @@ None.
   empties the loop, which can then take a new length. On an empty loop it does nothing. There's no redo.
 - Mute is independent of the other switches: a muted loop still records, and stays muted when emptied.
 - A second move for her hands in one bar replaces the first. So does a second switch, even on the
-  other loop, and taking it back doesn't restore the first. Backspace and Delete erase, as x does.
+  other loop, and pressing its key again doesn't restore the first. Backspace and Delete erase, as x does.
+- An edit is a riff, instrument, switch or erase key that changed the plan. So pressing a move's key
+  again is one, and erasing a blank bar isn't.
+- z does nothing when the song has no edit left, on the set list or in a box.
 - Loops may still be playing or recording when the song ends.
 - A song with a best is covered, whatever its plan is now. The stars, count, van and ending follow that.
 - Enter on a winning plan opens the next song that isn't covered, or the set list if they all are.
