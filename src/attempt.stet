@@ -1,14 +1,18 @@
-// The player's work on one song: the plan so far, the best win, and the bar and loop that the keys
-// act on.
+// The player's work on one song: the plan so far, the edits that led to it, the best win, and the
+// bar and loop that the keys act on.
 import ./looper { Switch }
 import ./performance { Performance, perform }
 import ./progress { Damage, Plans }
 import ./song { Song }
 import ./stage { Hands, Move, Press, presses }
 
+// Where the player was when a key changed the plan, and what that bar held until then.
+pub data Edit { bar: Size, loop_index: Size, replaced: Move }
+
 pub type Attempt {
   pub readonly song: Song,
   pub readonly plan: List<Move>,
+  pub readonly edits: List<Edit> = [],  // those that can be taken back, oldest first
   pub readonly best: List<Move>? = none,
   pub readonly bar: Size = 0,
   pub readonly loop_index: Size = 0,
@@ -16,20 +20,28 @@ pub type Attempt {
 }
   claim @plan.size == @song.bars.size and @bar < @plan.size and @loop_index < @song.loop_count
   claim can_be_typed(@song, @plan)
+  claim every made in @edits {
+    made.bar < @plan.size
+      and made.loop_index < @song.loop_count
+      and is_possible(@song, made.replaced)
+  }
+
   // Whatever is done, the song stays the same, and so does the plan for every other bar.
-  claim every method { @differs_only_at(old @bar, old self) }
+  claim every method { @differs_only_at(@bar, old self) }
   // A best wins its song. A new one is the player's own plan, and has fewer presses than the last.
   claim if @best is some(best) { wins(@song, best) and can_be_typed(@song, best) }
   claim every method {
     (@best == old @best or @best == @plan) and is_same_or_better(@best, old @best)
   }
 
-// It never presses a switch, or picks up an instrument, that this song doesn't have.
 pub spec fn can_be_typed(song: Song, plan: [Move]) -> Bool {
-  every move in plan {
-    (if move.foot is some(press) { press.loop_index < song.loop_count })
-      and if move.hands is :pick_up(picked) { song.instruments().has(picked) }
-  }
+  every move in plan { is_possible(song, move) }
+}
+
+// It doesn't press a switch, or pick up an instrument, that this song doesn't have.
+spec fn is_possible(song: Song, move: Move) -> Bool {
+  (if move.foot is some(press) { press.loop_index < song.loop_count })
+    and if move.hands is :pick_up(picked) { song.instruments().has(picked) }
 }
 
 pub spec fn wins(song: Song, plan: [Move]) -> Bool {
@@ -98,14 +110,14 @@ pub proof fn own_plans_resume(attempt: Attempt) {
   claim Attempt.resume(attempt.song, attempt.plans()) succeeds
 }
 
-// Returns it with a blank plan, at the first bar and loop.
+// Returns it with a blank plan and no edits, at the first bar and loop.
 pub fn Attempt.cleared(self) -> Attempt {
   claim identical(result.song, @song) and result.is_blank() and result.best == @best
 
   Attempt { ..Attempt.new(@song), best: @best }
 }
 
-// Returns it with its best as the plan, at the first bar and loop.
+// Returns it with its best as the plan and no edits, at the first bar and loop.
 pub fn Attempt.back_at_best(self) -> Attempt? {
   claim (result is none) == (@best is none)
   claim if result is some(back) {
@@ -167,9 +179,8 @@ pub fn Attempt.toggle_hands(edit self, hands: Hands) {
   claim @plan[@bar].hands == if (old @plan)[@bar].hands == hands { :rest } else { hands }
   claim @has_counted_plan()
 
-  edit move = @plan[@bar]
-  move.hands = if move.hands == hands { :rest } else { hands }
-  @keep_if_best()
+  move = @plan[@bar]
+  @set_move(Move { ..move, hands: if move.hands == hands { :rest } else { hands } })
 }
 
 // The same for a switch of the chosen loop. It replaces any other press in this bar.
@@ -184,20 +195,35 @@ pub fn Attempt.toggle_switch(edit self, switch: Switch) {
   claim @has_counted_plan()
 
   press = Press { loop_index: @loop_index, switch }
-  edit move = @plan[@bar]
-  move.foot = if move.foot == press { none } else { press }
-  @keep_if_best()
+  move = @plan[@bar]
+  @set_move(Move { ..move, foot: if move.foot == press { none } else { press } })
 }
 
 pub fn Attempt.erase_bar(edit self) {
   claim @bar == old @bar and @plan[@bar].hands is :rest and @plan[@bar].foot is none
   claim @has_counted_plan()
 
-  @plan[@bar] = Move {}
+  @set_move(Move {})
+}
+
+// Reverses the latest edit, and returns to where it was made. A best that it earned stays.
+pub fn Attempt.take_back(edit self) {
+  latest = @edits.pop() else return
+  (@bar, @loop_index) = (latest.bar, latest.loop_index)
+  @plan[@bar] = latest.replaced
+}
+
+// Every edit goes through this.
+fn Attempt.set_move(edit self, move: Move) {
+  replaced = replace(edit @plan[@bar], move)
+  if move != replaced {
+    @edits.push(Edit { bar: @bar, loop_index: @loop_index, replaced })
+  }
+
   @keep_if_best()
 }
 
-// Every edit ends with this. A tie keeps the older best.
+// A tie keeps the older best.
 fn Attempt.keep_if_best(edit self) {
   if @best is some(best) and presses(best) <= presses(@plan) { return }
   if @performance().is_win() { @best = @plan }

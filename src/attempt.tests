@@ -47,3 +47,32 @@ test "stepping stops at the ends, and erasing a bar leaves the others" {
   attempt.erase_bar()
   expect attempt.plan == plan_of(["1.."])
 }
+
+test "taking back an edit restores the move, the bar and the loop" {
+  var attempt = three_bars()
+  attempt.toggle_hands(:play(1))
+  attempt.toggle_switch(:record)
+  attempt.choose_next_loop()
+  earlier = copy attempt
+
+  match each(0..3) {
+    0 => attempt.toggle_hands(:pick_up(:bass))
+    1 => attempt.toggle_switch(:mute)
+    else => attempt.erase_bar()
+  }
+
+  attempt.step_to(2)
+  attempt.choose_next_loop()
+  attempt.erase_bar()  // It's blank, so this isn't an edit.
+  attempt.take_back()
+  expect attempt == earlier
+}
+
+test "with no edit left, taking back does nothing" {
+  var attempt = three_bars()
+  attempt.step_to(1)
+  attempt.choose_next_loop()
+  earlier = copy attempt
+  attempt.take_back()
+  expect attempt == earlier
+}
