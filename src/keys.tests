@@ -2,6 +2,7 @@
 import sim
 import extra/term_ui as ui
 import extra/tui { Key, Mods }
+import ./attempt { Attempt }
 import ./fake_saves { FakeSaves }
 import ./game { Dialog, Game }
 import ./looper { Switch }
@@ -16,7 +17,17 @@ import ./view
 
 with Saves = FakeSaves {}
 
-data Sheet { plan: List<Move>, best: List<Move>?, bar: Int, loop_index: Int, is_running: Bool }
+// How a song stood just before an edit.
+data Snapshot { plan: List<Move>, bar: Int, loop_index: Int }
+
+data Sheet {
+  plan: List<Move>,
+  past: List<Snapshot>,
+  best: List<Move>?,
+  bar: Int,
+  loop_index: Int,
+  is_running: Bool,
+}
 
 data State {
   sheets: List<Sheet>,
@@ -27,10 +38,22 @@ data State {
   save_tries: Int,
 }
 
+fn past_of(attempt: Attempt) -> List<Snapshot> {
+  var plan = copy attempt.plan, past = List<Snapshot>()
+  for made in reverse attempt.edits {
+    plan[made.bar] = made.replaced
+    past.push(Snapshot { plan, bar: made.bar, loop_index: made.loop_index })
+  }
+
+  past.reverse()
+  past
+}
+
 fn state_of(game: Game) -> State {
   sheets = game.attempts.map(each => {
     Sheet {
       plan: each.plan,
+      past: past_of(each),
       best: each.best,
       bar: each.bar,
       loop_index: each.loop_index,
@@ -98,7 +121,8 @@ fn State.press(edit self, key: Key) {
 }
 
 fn State.replace_plan(edit self, take plan: List<Move>) {
-  (@sheets[@chosen], @dialog) = (Sheet { ..@sheets[@chosen], plan, bar: 0, loop_index: 0 }, none)
+  @sheets[@chosen] = Sheet { ..@sheets[@chosen], plan, past: [], bar: 0, loop_index: 0 }
+  @dialog = none
 }
 
 fn idle_feet(plan: [Move]) -> Int { plan.count(move => move.foot is none) }
@@ -122,6 +146,7 @@ fn State.press_in_song(edit self, key: Key) {
       next = in_turn.first_where(index => @sheets[index].best is none)
       (@chosen, @is_song_open) = (next else @chosen, next is not none)
     }
+    :char('z') => @sheets[@chosen].go_back()
     else => {
       @sheets[@chosen].press(key, @chosen, @departure(@chosen))
       @note_best()
@@ -131,6 +156,7 @@ fn State.press_in_song(edit self, key: Key) {
 
 fn Sheet.press(edit self, key: Key, song_index: Int, departure: Int?) {
   song = songs[song_index]
+  earlier = Snapshot { plan: @plan, bar: @bar, loop_index: @loop_index }
   match key {
     :left => @bar = max(@bar - 1, 0)
     :right => @bar = min(@bar + 1, @plan.size - 1)
@@ -152,6 +178,13 @@ fn Sheet.press(edit self, key: Key, song_index: Int, departure: Int?) {
     }
     else => {}
   }
+
+  if @plan != earlier.plan { @past.push(earlier) }
+}
+
+fn Sheet.go_back(edit self) {
+  earlier = @past.pop() else return
+  (@plan, @bar, @loop_index) = (earlier.plan, earlier.bar, earlier.loop_index)
 }
 
 fn Sheet.stomp(edit self, switch: Switch) {
@@ -187,7 +220,7 @@ fn all_keys() -> List<Key> {
     :delete,
     :tab,
   ]
-  named + "123dbgksrmuxf hcw?qyn04aR".char_list().map(symbol => Key.char(symbol))
+  named + "123dbgksrmuxzf hcw?qyn04aR".char_list().map(symbol => Key.char(symbol))
 }
 
 // Most songs start out won, or else random keys would never see what follows a win.

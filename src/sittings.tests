@@ -85,6 +85,34 @@ test "every plan and best that was shown is back after a kill" with scenarios {
   })
 }
 
+test "edits are forgotten when the game ends" with scenarios {
+  on_machine(() => {
+    first = start("")
+    press(first, "\r1,2", "In bar 2 she plays guitar riff 2.")
+    quit(first, "qq")
+
+    game = start("")
+    game.type_text("\rz")
+    scenarios.wait(1s)
+    expect screen(game).contains("In bar 1 she plays guitar riff 1.")
+    press(game, ",", "In bar 2 she plays guitar riff 2.")
+    quit(game, "qq")
+  })
+}
+
+test "a move that z brought back is still there after a kill" with scenarios {
+  on_machine(() => {
+    killed = start("")
+    press(killed, "\r12", "In bar 1 she plays guitar riff 2.")
+    press(killed, "z", "In bar 1 she plays guitar riff 1.")
+    killed.signal(:kill)
+
+    game = start("")
+    press(game, "\r", "In bar 1 she plays guitar riff 1.")
+    quit(game, "qq")
+  })
+}
+
 test "a file that's cut short, empty or not a save is named, and left as it was" with scenarios {
   on_machine(() => {
     whole = first_win()

@@ -13,7 +13,7 @@ pub spec fn no_planning_key_was_pressed() -> Bool {
 }
 
 spec fn is_planning_key(key: Key) -> Bool {
-  key is :char('1' | '2' | '3' | 'd' | 'b' | 'g' | 'k' | 's' | 'r' | 'm' | 'u' | 'x')
+  key is :char('1' | '2' | '3' | 'd' | 'b' | 'g' | 'k' | 's' | 'r' | 'm' | 'u' | 'x' | 'z')
     | :backspace
     | :delete
 }
@@ -27,7 +27,7 @@ pub fn show(edit attempt: Attempt) {
   ui.with_size((columns, rows) => draw(attempt, columns, rows))
   if attempt.is_running { return run_through(edit attempt) }
   stepping_keys(edit attempt)
-  planning_keys(edit attempt)
+  if ui.is_pressed(:char('z')) { attempt.take_back() } else { planning_keys(edit attempt) }
 }
 
 // The title and story, the verdict and narration, a pedal that shows three layers, and the keys.

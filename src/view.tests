@@ -9,6 +9,7 @@ with Saves = FakeSaves {}
 
 const left = "\x1b[D"
 const right = "\x1b[C"
+const up = "\x1b[A"
 const down = "\x1b[B"
 const home = "\x1b[H"
 const end = "\x1b[F"
@@ -114,6 +115,77 @@ test "a best comes back at bar 1 and loop A, and w is offered beside the other k
   back = screen_after(11, "{keys_for(solutions()[11])}xwy")
   expect back.contains("In bar 1 she") and back.contains("▸ Loop A") and back.contains("That's the")
   expect rows(back)[22].ends_with("u undo ↑↓ loop w best")
+}
+
+test "each z takes back one more edit, wherever I've stepped, until there are none" {
+  keys = "r1,2{end}"
+  once = screen_after(0, "{keys}z")
+  expect once.contains("In bar 2 she") and once.contains("Bar 2 is missing Guitar 2")
+  expect once.contains("Presses 1, par 2")
+
+  twice = screen_after(0, "{keys}zz")
+  expect twice.contains("In bar 1 she rests at the guitar, and starts recording loop A.")
+  expect twice.contains("Bar 1 is missing Guitar 1")
+
+  expect screen_after(0, "{keys}zzz").contains("Presses 0, par 2")
+  expect screen_after(0, "{keys}zzzz") == screen_after(0, "{keys}zzz")
+}
+
+test "z restores a press on the other loop, and chooses the loop that was chosen then" {
+  keys = "r{down}m{up}{end}"
+  once = screen_after(5, "{keys}z")
+  expect once.contains("In bar 1 she rests at the drums, and starts recording loop A.")
+  expect once.contains("▸ Loop B") and once == screen_after(5, "r{down}")
+  expect screen_after(5, "{keys}zz") == screen_after(5, "")
+}
+
+test "erasing a blank bar isn't an edit" {
+  back = screen_after(0, "{win}{home},,x,xz")
+  expect screen_after(0, "{win}{home},,x,x").contains("Bar 3 is missing Guitar 1")
+  expect back.contains("In bar 3 she picks up the sax, and closes loop A")
+  expect back.contains("That's the song!")
+}
+
+test "a key that removes or replaces a move is an edit" {
+  expect screen_after(0, "122").contains("In bar 1 she rests")
+  expect screen_after(0, each("122z", "122z3z")).contains("In bar 1 she plays guitar riff 2.")
+  expect screen_after(0, "122z3zz").contains("In bar 1 she plays guitar riff 1.")
+}
+
+test "each song remembers its own edits, and z does nothing on the set list" {
+  var game = Game.new(), session = ui.Session.new((80, 24))
+  set_list = press(edit session, edit game, "\r1q{down}\r2q")
+  expect press(edit session, edit game, "z") == set_list
+  expect press(edit session, edit game, "{up}\r").contains("In bar 1 she plays guitar riff 1.")
+  expect press(edit session, edit game, "zz") == screen_after(0, "")
+  expect press(edit session, edit game, "q{down}\r").contains("In bar 1 she plays drums riff 2.")
+  expect press(edit session, edit game, "z") == screen_after(1, "")
+}
+
+test "a song forgets its edits at a yes to clearing it or to bringing back its best" {
+  expect screen_after(0, "1,2cnz") == screen_after(0, "1,")
+  expect screen_after(0, "1,2cnzcyz") == screen_after(0, "")
+  expect screen_after(0, "1,2cnzcyz{win}xwyz") == screen_after(0, "{win}{home}")
+  expect screen_after(0, "{win}xwnz") == screen_after(0, win)
+}
+
+test "z only stops a run, and does nothing in a box or with Alt" {
+  var game = Game.new(), session = ui.Session.new((80, 24))
+  stopped = press(edit session, edit game, "\r{win}x z")
+  expect stopped.contains("Space run") and stopped.contains("Bar 8 is missing Sax 3")
+  expect press(edit session, edit game, "{each("h", "?", "c", "w")}z\x1b") == stopped
+
+  session.send_keys("\x1bz")
+  expect render(edit session, edit game) == stopped
+
+  back = press(edit session, edit game, "z")
+  expect back.contains("In bar 8 she") and back.contains("That's the song!")
+}
+
+test "taking back the edit that won keeps the best" {
+  back = screen_after(0, "{win}z")
+  expect back.contains("Bar 8 is missing Sax 3") and back.contains("Presses 2, best 2, par 2")
+  expect screen_after(0, "{win}zwy") == screen_after(0, "{win}{home}")
 }
 
 test "f goes to the first departure" {
