@@ -22,6 +22,10 @@ const rules: List<(Text, Text)> = [
   ("Undo", "Removes a loop's latest layer. With none left, it's empty."),
   ("Planning", "Step to any bar and press keys. The same key takes it back."),
   (
+    "Slips",
+    "Press z to take back your latest edit in this song, and return to its bar. Press it again for the edit before that.",
+  ),
+  (
     "Par",
     "The fewest switch presses that can win a song. Your win with the fewest is your best, and a best at par gets two stars.",
   ),

@@ -78,25 +78,27 @@ fn verdict(attempt: Attempt, performance: Performance) {
   }
 }
 
+// At their longest, both rows only just fit in 80 columns.
 fn key_help(attempt: Attempt) {
   letters = attempt.song.instruments().map(instrument => "{instrument.letter}").join(" ")
   var planning: List<(Text, Text)> = [
     ("1 2 3", "play"),
     (letters, "pick up"),
-    ("r", "record/layer"),
+    ("r", "record"),
     ("m", "mute"),
     ("u", "undo"),
   ]
   if attempt.song.loop_count > 1 { planning.push(("↑↓", "loop")) }
   if attempt.is_covered() { planning.push(("w", "best")) }
+  planning.push(("h", "hint"))
   look.key_row(planning)
   look.key_row([
     ("←→", "step"),
     ("Space", if attempt.is_running { "stop" } else { "run" }),
     ("f", "to ✗"),
     ("x", "erase"),
+    ("z", "take back"),
     ("c", "clear"),
-    ("h", "hint"),
     ("?", "rules"),
     ("Esc", "back"),
   ])

@@ -114,7 +114,7 @@ test "w asks, and only y brings back the best" {
 test "a best comes back at bar 1 and loop A, and w is offered beside the other keys" {
   back = screen_after(11, "{keys_for(solutions()[11])}xwy")
   expect back.contains("In bar 1 she") and back.contains("▸ Loop A") and back.contains("That's the")
-  expect rows(back)[22].ends_with("u undo ↑↓ loop w best")
+  expect rows(back)[22].ends_with("u undo ↑↓ loop w best h hint")
 }
 
 test "each z takes back one more edit, wherever I've stepped, until there are none" {
@@ -339,9 +339,26 @@ test "each song shows its own hint in full" {
 }
 
 test "the keys that are listed are the ones that the song can use" {
-  expect rows(screen_after(0, ""))[22] == "1 2 3 play g s pick up r record/layer m mute u undo"
+  expect rows(screen_after(0, ""))[22] == "1 2 3 play g s pick up r record m mute u undo h hint"
   expect rows(screen_after(11, ""))[22]
-    == "1 2 3 play d b k s pick up r record/layer m mute u undo ↑↓ loop"
+    == "1 2 3 play d b k s pick up r record m mute u undo ↑↓ loop h hint"
+}
+
+test "z is offered in every song, and crowds out no other key at 80 by 24" {
+  index = each(0..songs.size)
+  var game = Game.new(), session = ui.Session.new((80, 24))
+  won = rows(press(edit session, edit game, "{down.repeat(index)}\r{keys_for(solutions()[index])}"))
+  expect won[22].starts_with("1 2 3 play") and won[22].ends_with("w best h hint")
+  expect won[23] == "←→ step Space run f to ✗ x erase z take back c clear ? rules Esc back"
+
+  running = rows(press(edit session, edit game, " "))
+  expect running[22] == won[22] and running[23] == won[23].replace("Space run", "Space stop")
+}
+
+test "the rules explain z, and their box still fits at 80 by 24" {
+  shown = screen_after(0, "?")
+  expect shown.contains("Press z to take back your latest edit in this song")
+  expect shown.contains("╭ How to play") and shown.contains("Esc close") and not shown.contains("…")
 }
 
 test "a plan is cleared only after y" {
