@@ -63,6 +63,39 @@ pub spec fn Attempt.differs_only_at(self, bar: Int, earlier: Attempt) -> Bool {
     and every other in 0..@plan.size { other == bar or @plan[other] == earlier.plan[other] }
 }
 
+pub spec fn Attempt.has_same_work(self, other: Attempt) -> Bool {
+  @plan == other.plan and @edits == other.edits
+}
+
+// It has one more edit, which holds all that the earlier plan has lost.
+pub spec fn Attempt.is_edit_of(self, earlier: Attempt) -> Bool {
+  latest = @edits.last() else return false
+  @edits == earlier.edits + [latest]
+    and @differs_only_at(latest.bar, earlier)
+    and latest.replaced == earlier.plan[latest.bar]
+}
+
+// It has one edit fewer, and that edit's bar has its old move again.
+pub spec fn Attempt.is_taken_back_from(self, earlier: Attempt) -> Bool {
+  latest = earlier.edits.last() else return false
+  @edits + [latest] == earlier.edits
+    and @differs_only_at(latest.bar, earlier)
+    and @plan[latest.bar] == latest.replaced
+}
+
+// Its latest edit was made at the bar and loop that `other` is on.
+spec fn Attempt.was_last_edited_at(self, other: Attempt) -> Bool {
+  @edits.last() is some(latest)
+    and latest.bar == other.bar
+    and latest.loop_index == other.loop_index
+}
+
+// A key counts as an edit exactly when it changes the plan.
+spec fn Attempt.remembers_change_from(self, earlier: Attempt) -> Bool {
+  if @plan == earlier.plan { return @edits == earlier.edits }
+  @is_edit_of(earlier) and @was_last_edited_at(earlier)
+}
+
 pub spec fn Attempt.is_blank(self) -> Bool {
   every move in @plan { move.hands is :rest and move.foot is none }
 }
@@ -76,7 +109,10 @@ pub fn Attempt.new(take song: Song) -> Attempt {
 // Takes up a saved plan and best, if the player could have made them.
 pub fn Attempt.resume(song: Song, saved: Plans) -> Attempt {
   claim if succeeds {
-    result.plans() == saved and result.bar == 0 and result.loop_index == 0
+    result.plans() == saved
+      and result.bar == 0
+      and result.loop_index == 0
+      and result.edits.is_empty()
   }
 
   if saved.title != song.title { fail Damage.other_songs }
@@ -113,6 +149,7 @@ pub proof fn own_plans_resume(attempt: Attempt) {
 // Returns it with a blank plan and no edits, at the first bar and loop.
 pub fn Attempt.cleared(self) -> Attempt {
   claim identical(result.song, @song) and result.is_blank() and result.best == @best
+  claim result.edits.is_empty()
 
   Attempt { ..Attempt.new(@song), best: @best }
 }
@@ -121,7 +158,10 @@ pub fn Attempt.cleared(self) -> Attempt {
 pub fn Attempt.back_at_best(self) -> Attempt? {
   claim (result is none) == (@best is none)
   claim if result is some(back) {
-    identical(back.song, @song) and back.plan == @best and back.best == @best
+    identical(back.song, @song)
+      and back.plan == @best
+      and back.best == @best
+      and back.edits.is_empty()
   }
 
   Attempt { song: @song, plan: try @best, best: @best }
@@ -139,7 +179,7 @@ pub fn Attempt.is_covered(self) -> Bool { @best is not none }
 
 // Stops at either end of the song.
 pub fn Attempt.step_to(edit self, bar: Int) {
-  claim @plan == old @plan
+  claim @has_same_work(old self)
   claim if 0 <= bar < @plan.size { @bar == bar }
 
   @bar = bar.clamp(0, @plan.size - 1)
@@ -147,19 +187,19 @@ pub fn Attempt.step_to(edit self, bar: Int) {
 
 // Starts a run-through from the top. It ends at the first departure, or else at the last bar.
 pub fn Attempt.start_run(edit self) {
-  claim @plan == old @plan and @bar == 0 and @is_running
+  claim @has_same_work(old self) and @bar == 0 and @is_running
 
   (@bar, @is_running) = (0, true)
 }
 
 pub fn Attempt.stop_run(edit self) {
-  claim @plan == old @plan and @bar == old @bar and not @is_running
+  claim @has_same_work(old self) and @bar == old @bar and not @is_running
 
   @is_running = false
 }
 
 pub fn Attempt.advance_run(edit self) {
-  claim @plan == old @plan
+  claim @has_same_work(old self)
 
   last = @performance().departure else (@plan.size - 1)
   if @bar < last { @bar += 1 }
@@ -167,7 +207,7 @@ pub fn Attempt.advance_run(edit self) {
 }
 
 pub fn Attempt.choose_next_loop(edit self) {
-  claim @plan == old @plan and @bar == old @bar
+  claim @has_same_work(old self) and @bar == old @bar
 
   @loop_index = (@loop_index + 1) % @song.loop_count
 }
@@ -177,7 +217,7 @@ pub fn Attempt.toggle_hands(edit self, hands: Hands) {
   require if hands is :pick_up(picked) { @song.instruments().has(picked) }
   claim @bar == old @bar and @plan[@bar].foot == (old @plan)[@bar].foot
   claim @plan[@bar].hands == if (old @plan)[@bar].hands == hands { :rest } else { hands }
-  claim @has_counted_plan()
+  claim @has_counted_plan() and @remembers_change_from(old self)
 
   move = @plan[@bar]
   @set_move(Move { ..move, hands: if move.hands == hands { :rest } else { hands } })
@@ -192,7 +232,7 @@ pub fn Attempt.toggle_switch(edit self, switch: Switch) {
     @plan[@bar].switch_on(old @loop_index) == switch
   }
 
-  claim @has_counted_plan()
+  claim @has_counted_plan() and @remembers_change_from(old self)
 
   press = Press { loop_index: @loop_index, switch }
   move = @plan[@bar]
@@ -201,20 +241,44 @@ pub fn Attempt.toggle_switch(edit self, switch: Switch) {
 
 pub fn Attempt.erase_bar(edit self) {
   claim @bar == old @bar and @plan[@bar].hands is :rest and @plan[@bar].foot is none
-  claim @has_counted_plan()
+  claim @has_counted_plan() and @remembers_change_from(old self)
 
   @set_move(Move {})
 }
 
 // Reverses the latest edit, and returns to where it was made. A best that it earned stays.
 pub fn Attempt.take_back(edit self) {
+  claim if (old @edits).is_empty() {
+    identical(self, old self)
+  } else {
+    @is_taken_back_from(old self) and (old self).was_last_edited_at(self)
+  }
+
+  claim @best == old @best
+
   latest = @edits.pop() else return
   (@bar, @loop_index) = (latest.bar, latest.loop_index)
   @plan[@bar] = latest.replaced
 }
 
+// Any number of edits, and then as many presses of z, leave the plan as it was. `made[count]` is
+// the song after that many of the edits, and `left[count]` is the song with that many still to take
+// back. Only plans and edits are compared, so the player may step anywhere in between.
+pub proof fn edits_are_taken_back(made: [Attempt], left: [Attempt], total: Size) {
+  require total < made.size and total < left.size
+  require every count in 0..total { made[count + 1].is_edit_of(made[count]) }
+  require left[total].has_same_work(made[total])
+  require every count in 0..total { left[count].is_taken_back_from(left[count + 1]) }
+
+  claim left[0].has_same_work(made[0])
+
+  if total > 0 { edits_are_taken_back(made, left, total - 1) }
+}
+
 // Every edit goes through this.
 fn Attempt.set_move(edit self, move: Move) {
+  proved require is_possible(@song, move)
+
   replaced = replace(edit @plan[@bar], move)
   if move != replaced {
     @edits.push(Edit { bar: @bar, loop_index: @loop_index, replaced })

@@ -45,11 +45,11 @@ pub fn show(edit game: Game) {
     }
   }
 
-  // Any other key, such as an arrow, Enter or Esc, leaves every plan as it was.
+  // Any other key, such as an arrow, Enter or Esc, leaves every plan and its edits as they were.
   claim if Game.start_over never called
       and Game.bring_back_best never called
       and song_screen.no_planning_key_was_pressed() {
-    every index, attempt in game.attempts { attempt.plan == (old game.attempts)[index].plan }
+    every index, attempt in game.attempts { attempt.has_same_work((old game.attempts)[index]) }
   }
 
   // A best is never lost, and only one with fewer presses takes its place.

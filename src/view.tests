@@ -188,6 +188,30 @@ test "taking back the edit that won keeps the best" {
   expect screen_after(0, "{win}zwy") == screen_after(0, "{win}{home}")
 }
 
+test "as many presses of z as edits restore the plan, and each shows the one bar that it changed" (
+  song: u8,
+  choices: List<u8>,
+) {
+  index = song % songs.size
+  keys = "1 2 3 d b g k s r m u x , f {left} {down} {home} {end} q\r cn".split(' ').list()
+  var game = Game.new(), session = ui.Session.new((80, 24)), past = List<List<Move>>()
+  _ = press(edit session, edit game, "{down.repeat(index)}\rr1,2")
+  for choice in choices.first_items(30) {
+    earlier = game.attempts[index].plan
+    _ = press(edit session, edit game, keys[choice % keys.size])
+    if game.attempts[index].plan != earlier { past.push(earlier) }
+  }
+
+  for earlier in reverse past {
+    later = game.attempts[index].plan
+    shown = press(edit session, edit game, "z")
+    expect game.attempts[index].plan == earlier
+    for bar, move in later {
+      expect move == earlier[bar] or shown.contains("In bar {bar + 1} she")
+    }
+  }
+}
+
 test "f goes to the first departure" {
   expect screen_after(0, "1,2{end}f").contains("In bar 3 she")
 }
