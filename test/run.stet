@@ -64,6 +64,12 @@ fn main() {
   wait_for(terminal, edit screen, "Bar 22 is missing Sax 3")
   terminal.add("wy".bytes)
   wait_for(terminal, edit screen, "That's the song!")
+
+  // Erase every bar, and take it all back.
+  terminal.add("x\x1b[C".repeat(22).bytes)
+  wait_for(terminal, edit screen, "Presses 0, best 11")
+  terminal.add("z".repeat(22).bytes)
+  wait_for(terminal, edit screen, "That's the song!")
   terminal.add("qq".bytes)
 
   // Read to the end, since it can't end while the terminal's buffer is full.
