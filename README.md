@@ -29,10 +29,15 @@ press one switch, which acts on the bar's first beat.
 | u | Undo the loop's latest layer. |
 | ↑ ↓ | Choose the loop that r, m and u act on, if the song has two. |
 | x, c | Erase this bar, or clear the whole plan. Pressing a move's key again also takes it back. |
+| z | Take back your latest edit in this song, and return to its bar and loop. Each further z takes back the edit before that. |
 | w | Bring back your best win of this song, in place of the plan. It asks first. |
 | Space, f | Run through the plan from the top, or go straight to the ✗. |
 | h, ? | Show the song's hint, or the rules. |
 | Esc or q | Go back to the set list, where q quits. It asks first if it can't save your changes. |
+
+An edit is a riff, instrument, switch or erase key that changed the plan. Each song remembers its
+edits until you clear its plan, bring back its best or end the game. There's no redo, and z doesn't
+take away a best that the edit earned.
 
 Your win with the fewest switch presses is kept as your best, and earns a ★ that editing can't lose.
 Par is the fewest that can win, and a best at par earns ★★.
@@ -57,8 +62,13 @@ Your plans, whatever is pressed:
 - A plan is cleared only by y, in answer to "Start over?". Clearing empties the chosen song's plan,
   and touches no other.
 - A plan is replaced by its best only by y, in answer to "Bring back your best?", and only in that song.
-- Otherwise only a planning key changes a plan: a riff, an instrument, a switch or erase. It changes
-  only the current bar, and nothing during a run-through.
+- Otherwise only a planning key changes a plan: a riff, an instrument, a switch, erase or z. It changes
+  only the bar that it leaves you on, in one song, and nothing during a run-through.
+- Any number of edits, followed by taking back as many, leaves the plan exactly as it was, wherever
+  you step in between. Each time you return to that edit's bar and loop, and with no edit left nothing
+  changes. That each z takes back just one edit is only tested.
+- A song has no edits to take back once it's cleared, replaced by its best or loaded. Otherwise only
+  a planning key changes what it remembers.
 - While the latest try at saving has failed, the game quits only at a plain y, in answer to "Quit?".
   Ctrl-C and signals end it from outside, without asking.
 
@@ -82,6 +92,8 @@ would keep them too. They take the term_ui library's word for which key was pres
 - The pedal agrees with a separate model of the rules, on random plans.
 - What each key does, and where a run-through stops. Each key is compared with a model on each
   screen, and so are random runs of keys. With Alt or Ctrl held, no key changes a plan.
+- That the bar which z changed is the one on the screen, and that z does nothing on the set list or
+  in a box.
 - That q tries a failed save again, and opens "Quit?" only if that fails, and which keys close the box.
   No other key saves unless it changes something.
 - What was shown without "Not saved" comes back after a kill, a power cut or a disk error in the middle
