@@ -25,6 +25,9 @@ pub fn Game.new() -> Game { Game { attempts: songs.map(song => Attempt.new(song)
 // Starts on the set list, at the first song that isn't covered.
 pub fn Game.resume(saved: Progress) -> Game {
   claim if succeeds { result.progress() == saved }
+  claim if succeeds {
+    every attempt in result.attempts { attempt.edits.is_empty() }
+  }
 
   if saved.songs.size != songs.size { fail Damage.other_songs }
   var attempts = List<Attempt>()
@@ -52,7 +55,7 @@ pub fn Game.covered_count(self) -> Int { @attempts.count(attempt => attempt.is_c
 
 pub fn Game.start_over(edit self) {
   claim @chosen == old @chosen and @differs_only_at(@chosen, old self)
-  claim @attempts[@chosen].is_blank()
+  claim @attempts[@chosen].is_blank() and @attempts[@chosen].edits.is_empty()
   claim identical(@attempts[@chosen].song, (old @attempts)[@chosen].song)
   claim @attempts[@chosen].best == (old @attempts)[@chosen].best
 
@@ -61,7 +64,10 @@ pub fn Game.start_over(edit self) {
 
 pub fn Game.bring_back_best(edit self) {
   claim @chosen == old @chosen and @differs_only_at(@chosen, old self)
-  claim if (old @attempts)[@chosen].best is some(best) { @attempts[@chosen].plan == best }
+  claim if (old @attempts)[@chosen].best is some(best) {
+    @attempts[@chosen].plan == best and @attempts[@chosen].edits.is_empty()
+  }
+
   claim @attempts[@chosen].best == (old @attempts)[@chosen].best
 
   if @attempts[@chosen].back_at_best() is some(attempt) { @attempts[@chosen] = attempt }
