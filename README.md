@@ -64,27 +64,30 @@ Your plans, whatever is pressed:
 - A plan is replaced by its best only by y, in answer to "Bring back your best?", and only in that song.
 - Otherwise only a planning key changes a plan: a riff, an instrument, a switch, erase or z. It changes
   only the bar that it leaves you on, in one song, and nothing during a run-through.
+- Taking back an edit restores that bar, and returns you to it with the loop that was chosen then.
+  With no edit left, it changes nothing.
 - Any number of edits, followed by taking back as many, leaves the plan exactly as it was, wherever
-  you step in between. Each time you return to that edit's bar and loop, and with no edit left nothing
-  changes. That each z takes back just one edit is only tested.
+  you step in between. That a key makes just one edit, and z takes back just one, is only tested.
 - A song has no edits to take back once it's cleared, replaced by its best or loaded. Otherwise only
-  a planning key changes what it remembers.
+  a planning key changes which edits it remembers.
 - While the latest try at saving has failed, the game quits only at a plain y, in answer to "Quit?".
   Ctrl-C and signals end it from outside, without asking.
 
 Your bests and your save:
-- Every best wins its song, even one that was loaded. It's never lost, and is replaced only by your
-  plan, when that has fewer presses. After an edit that wins, there's a best that's at least as good.
-- When a key changes a plan or a best, all of them are handed to the save file before that key is
-  done with. Unless the file answers that they're saved, the game notes that they aren't. Writing the
-  file and showing "Not saved" are only tested.
-- A save's text reads back as what was written, and loading gives just those plans and bests. The
-  checks on a song's moves and best accept whatever you can have made.
+- Every best wins its song, even one that was loaded.
+- No key loses a best. Only your own plan replaces it, and only with fewer presses. After an edit that
+  wins, your best has no more presses than that plan. Counting the presses is only tested.
+- After each key, either all your changes have been saved, or the game knows that they haven't. That it
+  tries to save at every change, even after a failure, is only tested.
+- A save's text reads back as the same plans and bests. No plan or best that you can make is refused
+  as impossible.
 
-And no index, conversion or arithmetic in the game's own code can panic, but for the one count below.
+No index, conversion or arithmetic in the game's own code can panic, except for the count under
+"What's checked as it runs".
 
-These proofs stop at the screen. They say what a key can't change, and a game that ignored every key
-would keep them too. They take the term_ui library's word for which key was pressed, one at a time.
+These proofs stop at the screen and at the file. Showing "Not saved", and reading and writing the file,
+are only tested. The proofs say what a key can't change, so a game that ignored every key would pass
+them too. They trust the term_ui library to report the keys that were pressed, one at a time.
 
 ## What's only tested
 - Every song can be won, from the keyboard. The plans are in src/solutions.tests, so don't look.
