@@ -1,8 +1,7 @@
 # Notes
 
 ## Open questions
-- Should z also take back a best that its edit earned? The ticket says "as if I had never pressed it",
-  but doesn't name bests, and rule 14 lets only a better win replace one. So the best stays.
+None.
 
 ## Rules that must always hold
 1. She plays at most one instrument, the one she's holding, and presses at most one switch in a bar.
@@ -43,9 +42,11 @@
 - Mute is independent of the other switches: a muted loop still records, and stays muted when emptied.
 - A second move for her hands in one bar replaces the first. So does a second switch, even on the
   other loop, and pressing its key again doesn't restore the first. Backspace and Delete erase, as x does.
+- Letter keys are lower case only. A Backspace that's sent as Ctrl-H does nothing.
 - An edit is a riff, instrument, switch or erase key that changed the plan. So pressing a move's key
   again is one, and erasing a blank bar isn't.
-- z does nothing when the song has no edit left, on the set list or in a box.
+- z does nothing when the song has no edit left, on the set list or in a box. It never takes back a
+  best or its stars.
 - Loops may still be playing or recording when the song ends.
 - A song with a best is covered, whatever its plan is now. The stars, count, van and ending follow that.
 - Enter on a winning plan opens the next song that isn't covered, or the set list if they all are.
@@ -62,10 +63,12 @@
 - A game that can't make its lock file, as in a missing or read-only folder, still starts. It saves
   nothing, and keeps no other game out, until it can. With no HOME and no --save, it never saves.
 - A save that's deleted during a game is made again at the next change. One that's replaced or edited
-  is left alone, and the game says "Not saved".
+  is left alone, and the game says "Not saved" until that file is moved away. Another program's write
+  in the instant of a save may be lost.
 - q on the set list asks "Quit?" if its try at saving fails, and otherwise quits at once. Only Esc, n
   and Enter close that box, so holding q comes to rest there.
-- Ctrl-C and signals end the game at once, on every screen. Ctrl-C gives status 130, and quitting 0.
+- Ctrl-C and signals end the game on every screen, and don't check the save. Ctrl-C may wait for a
+  save that's under way, or for a paste to end. It gives status 130, and quitting 0.
 - A run-through stops at the first departure. A key pressed during one only stops it, unless
   Ctrl is held, so Ctrl-C still quits.
 - A key with Alt does nothing but stop a run. Esc with another key less than 50 ms behind it counts

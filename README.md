@@ -15,6 +15,10 @@ give with `--save FILE`. If that fails, the screen says "Not saved", and why. On
 use a save. It locks an empty file beside it, whose name ends in `.lock`, and which is harmless when
 it's left behind.
 
+If it says "another file is there", something has replaced or edited your save, and the game leaves
+that file alone. Move it away, and the game can save again. What another program writes in the very
+instant of a save may be lost.
+
 ## How to play
 In each bar she plays one riff, rests, or spends the bar picking up another instrument. She can also
 press one switch, which acts on the bar's first beat.
@@ -35,9 +39,13 @@ press one switch, which acts on the bar's first beat.
 | h, ? | Show the song's hint, or the rules. |
 | Esc or q | Go back to the set list, where q quits. It asks first if it can't save your changes. |
 
+Letter keys are lower case only. Backspace and Delete erase as x does, but a Backspace that your
+terminal sends as Ctrl-H does nothing. Ctrl-C and signals end the game without checking the save.
+Ctrl-C may wait for a save that's under way, or for a paste to end.
+
 An edit is a riff, instrument, switch or erase key that changed the plan. Each song remembers its
-edits until you clear its plan, bring back its best or end the game. There's no redo, and z doesn't
-take away a best that the edit earned.
+edits until you clear its plan, bring back its best or end the game. There's no redo, and z never
+takes back a best or its stars.
 
 Your win with the fewest switch presses is kept as your best, and earns a ★ that editing can't lose.
 Par is the fewest that can win, and a best at par earns ★★.
