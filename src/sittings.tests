@@ -1,7 +1,9 @@
 // These run whole games, one after another or side by side, on a simulated machine.
+import file_details
+import io
 import extra/tui
 import server/scenarios {
-  HostProcess, becomes_true, main_host, read_file, start_command, write_file,
+  HostProcess, becomes_true, main_host, read_file, remove_file, start_command, write_file,
 }
 import ./main
 
@@ -9,6 +11,9 @@ const win = "r1,2,rs,,1,1,2,3"
 const down = "\x1b[B"
 const home = "\x1b[H"
 const end = "\x1b[F"
+
+const save = "/home/me/.looper-save"
+const lock = "/home/me/.looper-save.lock"
 
 fn on_machine(scene: fn()) {
   scenarios.run(main.main, autostart: false, settings: ["HOME=/home/me"], () => {
@@ -18,6 +23,10 @@ fn on_machine(scene: fn()) {
 }
 
 fn make_folder(path: Str) { main_host().edit_disk(disk => disk.folders[path] = true) }
+
+fn set_mode(path: Path, mode: Int) {
+  main_host().run_function(() => file_details.chmod(path, mode))
+}
 
 fn screen(game: HostProcess) -> Text {
   var pane = tui.Pane.new(80, 24, 0)
@@ -53,7 +62,7 @@ fn first_win() -> Text {
   game = start("")
   press(game, "\r{win}", "That's the song!")
   quit(game, "qq")
-  read_file("/home/me/.looper-save") else panic("nothing was saved")
+  read_file(save) else panic("nothing was saved")
 }
 
 test "the save is in the home folder, unless another is given" with scenarios {
@@ -168,6 +177,71 @@ test "q doesn't write over a save that has turned up since the start" with scena
     press(game, "q", "Quit?")
     quit(game, "y")
     expect read_file("later/save") == theirs
+  })
+}
+
+fn game_with_win() -> HostProcess {
+  game = start("")
+  press(game, "\r{win}", "That's the song!")
+  game
+}
+
+test "q makes a deleted save again, even if nothing has changed since it was loaded"
+    with scenarios {
+  on_machine(() => {
+    first = game_with_win()
+    won = read_file(save)
+    remove_file(save)
+    quit(first, "qq")
+    expect read_file(save) == won
+
+    second = start("", covered: 1)
+    remove_file(save)
+    quit(second, "q")
+
+    third = start("", covered: 1)
+    press(third, "{home}\r", "That's the song!")
+    expect screen(third).contains("Presses 2, best 2") and read_file(save) == won
+    quit(third, "qq")
+  })
+}
+
+test "q asks while another file is in the save's place, and saves once it's gone" with scenarios {
+  on_machine(() => {
+    game = game_with_win()
+    write_file(save, "hello")
+    press(game, "qq", "Quit?")
+    expect screen(game).contains("Not saved: another file is there")
+    game.type_text("n")
+    expect becomes_true(2s, () => not screen(game).contains("Quit?")) and read_file(save) == "hello"
+
+    remove_file(save)
+    quit(game, "q")
+    quit(start("", covered: 1), "q")
+  })
+}
+
+test "q asks if the save's folder has gone" with scenarios {
+  on_machine(() => {
+    game = game_with_win()
+    main_host().run_function(() => io.remove_tree("/home/me"))
+    press(game, "qq", "Quit?")
+    expect screen(game).contains("Not saved: its folder is missing")
+    quit(game, "y")
+  })
+}
+
+test "q writes nothing if there's nothing to save, or the save is intact" with scenarios {
+  on_machine(() => {
+    quit(start(""), "q")
+    expect read_file(save) is none
+
+    quit(start(""), "\r1qq")
+    earlier = main_host().run_function(() => io.stat(save))
+    set_mode(lock, 0o400)
+    set_mode("/home/me", 0o500)
+    quit(start(""), "q")
+    expect earlier is not none and main_host().run_function(() => io.stat(save)) == earlier
   })
 }
 
