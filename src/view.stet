@@ -65,14 +65,14 @@ pub fn show(edit game: Game) {
         and game.progress() == (old game).progress())
   }
 
-  // Quitting takes a plain y in answer to the question that q asks, unless the latest save worked.
+  // Quitting takes a plain y in answer to the question that q asks, unless every plan and best
+  // has just been saved. An earlier save won't do, since anything may have happened to its file.
   claim before ui.quit {
     (last ui.is_pressed(key, mods) returned true
         and key == :char('y')
         and mods is :plain
         and (old game.dialog == :quit or ui.is_pressed(:char('q')) returned true))
-      or (Saves.save never called and old game.save_trouble is none)
-      or last Saves.save returned :saved
+      or (last Saves.save(latest) returned :saved and latest == (old game).progress())
   }
 
   ui.with_size((columns, rows) => {
