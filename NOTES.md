@@ -29,6 +29,7 @@ None.
     damaged or in use.
 18. Any number of edits, followed by as many presses of z, leaves my plan exactly as it was before them.
 19. One z changes at most one bar of one plan, and I'm then looking at that bar.
+20. If q ends the game without asking, the next game has every plan and best that I had.
 
 ## Other rules that a player would notice
 - She walks on holding the instrument that opens the song.
@@ -53,7 +54,7 @@ None.
 - Clearing a plan, or bringing back its best, also goes back to bar 1 and loop A.
 - The game starts on the set list, at the first song that isn't covered, or song 1 if all are. Each
   song starts at bar 1 and loop A.
-- The save is written only when a plan or a best changes, so a new game has no file until then.
+- A new game has no save until a plan or a best changes.
 - A save that's unreadable, empty, cut short or not a save, or has a move that the keys couldn't make
   or a best that doesn't win, is named with its trouble in one line on standard error, with status 1.
   So is one that's "already in use", under any name that leads to it by symbolic links. A hard link
@@ -62,11 +63,12 @@ None.
   or the second in a window that's too small. Each change tries again, as does q on the set list.
 - A game that can't make its lock file, as in a missing or read-only folder, still starts. It saves
   nothing, and keeps no other game out, until it can. With no HOME and no --save, it never saves.
-- A save that's deleted during a game is made again at the next change. One that's replaced or edited
-  is left alone, and the game says "Not saved" until that file is moved away. Another program's write
-  in the instant of a save may be lost.
-- q on the set list asks "Quit?" if its try at saving fails, and otherwise quits at once. Only Esc, n
-  and Enter close that box, so holding q comes to rest there.
+- A save that's deleted during a game is made again at the next change, or at q on the set list. One
+  that's replaced or edited is left alone, and the game says "Not saved" until that file is moved
+  away. Another program's write in the instant of a save may be lost.
+- q on the set list quits at once, and writes nothing, if the save is intact and no change has failed
+  to reach it, or if the game began without one and nothing has changed. Otherwise it tries to save,
+  and asks "Quit?" if that fails. Only Esc, n and Enter close that box, so holding q comes to rest there.
 - Ctrl-C and signals end the game on every screen, and don't check the save. Ctrl-C may wait for a
   save that's under way, or for a paste to end. It gives status 130, and quitting 0.
 - A run-through stops at the first departure. A key pressed during one only stops it, unless

@@ -37,7 +37,7 @@ press one switch, which acts on the bar's first beat.
 | w | Bring back your best win of this song, in place of the plan. It asks first. |
 | Space, f | Run through the plan from the top, or go straight to the ✗. |
 | h, ? | Show the song's hint, or the rules. |
-| Esc or q | Go back to the set list, where q quits. It asks first if it can't save your changes. |
+| Esc or q | Go back to the set list, where q quits. It first makes your save again if that's missing, and asks if it can't, or if another file is there. |
 
 Letter keys are lower case only. Backspace and Delete erase as x does, but a Backspace that your
 terminal sends as Ctrl-H does nothing. Ctrl-C and signals end the game without checking the save.
@@ -78,7 +78,8 @@ Your plans, whatever is pressed:
   you step in between. That a key makes just one edit, and z takes back just one, is only tested.
 - A song has no edits to take back once it's cleared, replaced by its best or loaded. Otherwise only
   a planning key changes which edits it remembers.
-- While the latest try at saving has failed, the game quits only at a plain y, in answer to "Quit?".
+- The game quits only at a plain y, in answer to "Quit?", or when it has just handed every plan and
+  best to the save and been told that they're kept. That the file then holds them is only tested.
   Ctrl-C and signals end it from outside, without asking.
 
 Your bests and your save:
@@ -105,8 +106,8 @@ them too. They trust the term_ui library to report the keys that were pressed, o
   screen, and so are random runs of keys. With Alt or Ctrl held, no key changes a plan.
 - That the bar which z changed is the one on the screen, and that z does nothing on the set list or
   in a box.
-- That q tries a failed save again, and opens "Quit?" only if that fails, and which keys close the box.
-  No other key saves unless it changes something.
+- That q makes a missing save again, writes nothing if the save is intact, and opens "Quit?" only if it
+  can't save, and which keys close the box. No other key saves unless it changes something.
 - What was shown without "Not saved" comes back after a kill, a power cut or a disk error in the middle
   of a save. That's on a simulated machine, and the built game is also killed and resumed.
 - A damaged save, or one that's in use, is refused, and someone else's file isn't written over. The

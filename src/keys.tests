@@ -78,7 +78,7 @@ fn State.departure(self, index: Int) -> Int? {
 
 fn State.quits_at(self, key: Key) -> Bool {
   if @dialog is some(dialog) { return dialog is :quit and key == :char('y') }
-  key == :char('q') and not @is_song_open and (@is_saved or Saves.trouble is none)
+  key == :char('q') and not @is_song_open and Saves.trouble is none
 }
 
 fn State.work(self) -> List<(List<Move>, List<Move>?)> {

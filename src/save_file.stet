@@ -10,9 +10,11 @@ pub type SaveFile {
   // The contents that this game may write over. There can be two, since a save that failed may
   // still have taken the old one's place.
   own_contents: List<List<u8>> = [],
+  // What was loaded, or last saved. This is none while a change hasn't safely reached the disk.
+  kept: Progress?,
 }
 
-pub fn SaveFile.new(take path: Path?) -> SaveFile { SaveFile { path } }
+pub fn SaveFile.new(take path: Path?) -> SaveFile { SaveFile { path, kept: Game.new().progress() } }
 
 // A save is about 20 KB at most. This keeps some other, huge file from being read into memory.
 const max_bytes = 1 << 20
@@ -47,7 +49,7 @@ fn SaveFile.load_from(edit self, path: Path) -> Game {
 
   contents = read(path)
   game = game_in(contents)
-  if contents is some(loaded) { @own_contents = [loaded] }
+  if contents is some(loaded) { (@own_contents, @kept) = ([loaded], game.progress()) }
   game
 }
 
@@ -72,11 +74,21 @@ fn SaveFile.hold_lock(edit self, path: Path, wait: Duration) {
   @lock = io.lock(lock_path, wait)
 }
 
-// Returns why it isn't saved, or none once it's safely on the disk.
+// Returns why it isn't saved, or none once it's safely on the disk. If it's there already, this
+// only reads, so it needs neither the lock nor a folder that can be written.
 pub fn SaveFile.save(edit self, latest: Progress) -> Text? {
+  if @kept != latest { @kept = none } else if @is_intact() { return none }
   path = @path else return "HOME isn't set"
   @write(path, latest.encode()) catch e { return explain(e) }
+  @kept = latest
   none
+}
+
+// A game that has never had a file has nothing there to lose.
+fn SaveFile.is_intact(self) -> Bool {
+  path = @path else return true
+  own = @own_contents.last() else return true
+  (read(path) == own) catch _ { false }  // Writing meets the same trouble, and reports it.
 }
 
 fn SaveFile.write(edit self, path: Path, contents: List<u8>) {
@@ -89,6 +101,7 @@ fn SaveFile.write(edit self, path: Path, contents: List<u8>) {
       @own_contents = [contents]
     }
 
+    @kept = none
     contents
   })
 }

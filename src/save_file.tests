@@ -88,6 +88,42 @@ test "a file that appears, or is changed, is never written over" {
   expect file.save(with_riff(3)) is none
 }
 
+test "saving what's already there only reads, even once another file has come and gone" {
+  io.save("save", with_riff(1).encode() + " ".bytes)
+  var file = opened("save")
+  io.rename("save", "aside")
+  io.save("save", "hello")
+  expect file.save(with_riff(1)) == "another file is there"
+  io.rename("aside", "save")
+
+  changes = Fs.changes_tried
+  expect file.save(with_riff(1)) is none and Fs.changes_tried == changes
+}
+
+test "a game that began with no save and changed nothing has nothing to save" {
+  paths: List<Path?> = [none, "save", "later/save"]
+  var file = SaveFile.new(paths[each(0..paths.size)])
+  game = file.load()
+  if each(true, false) { io.save("save", "hello") }
+
+  changes = Fs.changes_tried
+  expect file.save(game.progress()) is none and Fs.changes_tried == changes
+}
+
+test "a missing save that's made again lasts, even if the first try fails" {
+  var file = opened("save")
+  expect file.save(with_riff(1)) is none
+  io.remove("save")
+  Fs.failing_changes = [each(0..10)]
+  _ = file.save(with_riff(1))
+  Fs.failing_changes = []
+
+  expect file.save(with_riff(1)) is none
+  _ = take file
+  Disk.restart(each(0..4))
+  expect loaded("save") == with_riff(1)
+}
+
 test "of two games that began with no folder, only the first to save gets the file" {
   var first = opened("later/save"), second = opened("later/save")
   expect first.save(with_riff(1)) == "its folder is missing" and not io.exists("later")

@@ -31,7 +31,7 @@ pub fn show(edit game: Game) {
   look.key_row([("↑↓", "choose"), ("Enter", "take the stage"), ("?", "how to play"), ("q", "quit")])
   if ui.is_pressed(:enter) { game.is_song_open = true }
   if ui.is_pressed(:char('q')) {
-    if game.save_trouble is not none { game.save() }
+    game.save()  // Something may have happened to the file since the last change.
     if game.save_trouble is none { ui.quit() } else { game.dialog = :quit }
   }
 }
