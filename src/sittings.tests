@@ -245,6 +245,54 @@ test "q writes nothing if there's nothing to save, or the save is intact" with s
   })
 }
 
+// Moving a file brings its own inode, and copying over one keeps the old inode.
+fn put_back(contents: Str, is_moved: Bool) {
+  main_host().run_function(() => if is_moved {
+    io.save("/home/me/backup", contents)
+    io.rename("/home/me/backup", save)
+  } else {
+    file = io.open_to_write(save)
+    file.resize(0)
+    file.add(contents)
+    file.sync()
+  })
+}
+
+test "a backup that's put back is left alone, even if it's just one change old" with scenarios {
+  (keys, is_moved) = (each("cy", "x"), each(true, false))
+  on_machine(() => {
+    game = start("")
+    press(game, "\rr1,2", "In bar 2 she plays guitar riff 2.")
+    backup = read_file(save) else panic("nothing was saved")
+    press(game, keys, "she rests")
+    put_back(backup, is_moved)
+    press(game, "3", "Not saved: another file is there")
+    quit(game, "qqy")
+    expect read_file(save) == backup
+
+    next = start("")
+    press(next, "\r", "In bar 1 she plays guitar riff 1, and starts recording loop A.")
+    press(next, ",", "In bar 2 she plays guitar riff 2.")
+    quit(next, "qq")
+  })
+}
+
+test "an exact copy of the latest save is the game's own" with scenarios {
+  is_moved = each(true, false)
+  on_machine(() => {
+    game = start("")
+    press(game, "\r1", "In bar 1 she plays guitar riff 1.")
+    put_back(read_file(save) else panic("nothing was saved"), is_moved)
+    press(game, "2", "In bar 1 she plays guitar riff 2.")
+    expect not screen(game).contains("Not saved")
+    quit(game, "qq")
+
+    next = start("")
+    press(next, "\r", "In bar 1 she plays guitar riff 2.")
+    quit(next, "qq")
+  })
+}
+
 test "through a kill, a power cut or a bad disk, nothing that was shown as saved is lost"
     with scenarios {
   set_time_limit(120s)
