@@ -1,3 +1,4 @@
+import sim
 import system { FakeDisk }
 
 with Fs, Disk, FileInfo, FileControl = FakeDisk.new()
@@ -86,6 +87,42 @@ test "a file that appears, or is changed, is never written over" {
 
   io.remove("save")
   expect file.save(with_riff(3)) is none
+}
+
+fn on_disk() -> List<u8>? {
+  if io.exists("save") { io.read("save") } else { none }
+}
+
+// There are only three saves, so the file that the player puts there is often an earlier one.
+test "whatever was saved, failed or put back, the game replaces its latest save and nothing else" (
+  _run: u16,
+) {
+  set_time_limit(120s)
+  saves = [1, 2, 3].map(riff => with_riff(riff))
+  if Sim.below(2) == 0 { io.save("save", saves[0].encode()) }
+  var file = opened("save"), latest = on_disk()
+  for _ in 0..20 {
+    match Sim.below(6) {
+      0 => io.remove("save")
+      1 | 2 => io.save("save", sim.one_of(saves).encode())
+      else => {}
+    }
+
+    (found, wanted, fault) = (on_disk(), sim.one_of(saves), Sim.below(4))
+    if fault == 0 { Fs.failing_changes = [Sim.below(8)] }
+    if fault == 1 { Fs.failing_calls = [Sim.below(40)] }
+    trouble = file.save(wanted)
+    (Fs.failing_changes, Fs.failing_calls) = ([], [])
+
+    is_theirs = found is not none and found != latest
+    if is_theirs { expect on_disk() == found and trouble is not none }
+    if fault > 1 {
+      expect trouble == if is_theirs { "another file is there" } else { none }
+    }
+
+    if trouble is none { expect on_disk() == wanted.encode() }
+    if on_disk() != found { latest = on_disk() }
+  }
 }
 
 test "saving what's already there only reads, even once another file has come and gone" {
