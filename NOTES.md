@@ -25,8 +25,8 @@ None.
 15. A song's par is the fewest presses that win it.
 16. However the game ends, even killed while saving, I get back every plan and best that it showed
     without "Not saved".
-17. The game never writes over a file that it hasn't loaded or made, and doesn't start on one that's
-    damaged or in use.
+17. The game never writes over a different file that I put in its save's place, even an earlier save,
+    and doesn't start on one that's damaged or in use.
 18. Any number of edits, followed by as many presses of z, leaves my plan exactly as it was before them.
 19. One z changes at most one bar of one plan, and I'm then looking at that bar.
 20. If q ends the game without asking, the next game has every plan and best that I had.
@@ -66,6 +66,8 @@ None.
 - A save that's deleted during a game is made again at the next change, or at q on the set list. One
   that's replaced or edited is left alone, and the game says "Not saved" until that file is moved
   away. Another program's write in the instant of a save may be lost.
+- An exact copy of the latest save counts as the game's own. If a save fails and the file can't be read
+  just then either, both the old save and the new one count, until it can tell which is there.
 - q on the set list quits at once, and writes nothing, if the save is intact and no change has failed
   to reach it, or if the game began without one and nothing has changed. Otherwise it tries to save,
   and asks "Quit?" if that fails. Only Esc, n and Enter close that box, so holding q comes to rest there.

@@ -16,8 +16,8 @@ use a save. It locks an empty file beside it, whose name ends in `.lock`, and wh
 it's left behind.
 
 If it says "another file is there", something has replaced or edited your save, and the game leaves
-that file alone. Move it away, and the game can save again. What another program writes in the very
-instant of a save may be lost.
+that file alone, even if it's a backup of your own. Move it away, and the game can save again. What
+another program writes in the very instant of a save may be lost.
 
 ## How to play
 In each bar she plays one riff, rests, or spends the bar picking up another instrument. She can also
@@ -110,8 +110,8 @@ them too. They trust the term_ui library to report the keys that were pressed, o
   can't save, and which keys close the box. No other key saves unless it changes something.
 - What was shown without "Not saved" comes back after a kill, a power cut or a disk error in the middle
   of a save. That's on a simulated machine, and the built game is also killed and resumed.
-- A damaged save, or one that's in use, is refused, and someone else's file isn't written over. The
-  game looks just before it replaces the file, so another program's write in that instant can be lost.
+- A damaged save, or one that's in use, is refused, and no file but the latest save is written over.
+  That's tried on random runs of saves, disk errors and backups that are put back.
 - All that's drawn. Each cell of the timeline and of the loops' panels, with its color and the ✗, is
   compared with the model on random plans and screen sizes. The sentences, hints and set list have
   examples.

@@ -7,8 +7,8 @@ import ./progress { Progress }
 pub type SaveFile {
   path: Path?,  // This is none if there's no home folder, and no file was given.
   lock: io.Lock? = none,
-  // The contents that this game may write over. There can be two, since a save that failed may
-  // still have taken the old one's place.
+  // The contents that this game may write over: those that it loaded, or last put there. There's
+  // more than one only if a save failed, and the game couldn't see whether it had got there.
   own_contents: List<List<u8>> = [],
   // What was loaded, or last saved. This is none while a change hasn't safely reached the disk.
   kept: Progress?,
@@ -93,17 +93,27 @@ fn SaveFile.is_intact(self) -> Bool {
 
 fn SaveFile.write(edit self, path: Path, contents: List<u8>) {
   @hold_lock(path, 0s)
+  var is_replacing = false
   io.update(path, max_bytes, 0s, found => {
-    if found is some(earlier) {
-      if not @own_contents.any(own => own == earlier) { fail io.error(path, :exists) }
-      @own_contents = [earlier, contents]
-    } else {
-      @own_contents = [contents]
-    }
-
-    @kept = none
+    is_replacing = if found is some(there) { @is_own(there) } else { true }
+    if not is_replacing { fail io.error(path, :exists) }
     contents
-  })
+  }) catch e {
+    if is_replacing { @note_failed_write(path, contents) }
+    fail e
+  }
+
+  @own_contents = [contents]
+}
+
+fn SaveFile.is_own(self, contents: [u8]) -> Bool { @own_contents.any(own => own == contents) }
+
+// The new file may still have taken the old one's place. This has to look now, since the player may
+// later put either of them there.
+fn SaveFile.note_failed_write(edit self, path: Path, contents: List<u8>) {
+  @kept = none
+  found = read(path) catch _ { return @own_contents.push_unique(contents) }
+  if found is some(there) and (there == contents or @is_own(there)) { @own_contents = [there] }
 }
 
 // These have to fit on a song's top row, after its title, its presses and "Not saved".

@@ -77,6 +77,18 @@ test "wherever a save fails, the game still knows the file for its own" {
   expect loaded("save") == latest
 }
 
+test "saving resumes even if the file can't be read just after a save has failed" {
+  var file = opened("save")
+  expect file.save(with_riff(1)) is none
+  Fs.failing_calls = [each(0..60)] + List.filled(100, 0)
+  _ = file.save(with_riff(2))
+  Fs.failing_calls = []
+  expect file.save(with_riff(3)) is none and io.read("save") == with_riff(3).encode()
+
+  io.save("save", with_riff(each(1, 2)).encode())
+  expect file.save(with_riff(3)) == "another file is there"
+}
+
 test "a file that appears, or is changed, is never written over" {
   var file = opened("save")
   if each(true, false) { expect file.save(with_riff(1)) is none }
