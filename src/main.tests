@@ -12,6 +12,7 @@ import ./music { Instrument, Part }
 import ./screen { Row }
 import ./set_list { songs }
 import ./solutions { solutions }
+import ./stage { Hands }
 
 with Env = FakeEnv.new(),
   Fs, Disk, FileInfo, FileControl = FakeDisk.new(),
@@ -125,6 +126,56 @@ test "a key with Alt is one keystroke, which changes nothing on any screen" {
   Stdin.after(400ms, "\x03")
   expect run_on_screen(edit game) is :interrupted
   expect game == expected
+}
+
+const down = "\x1b[B"
+
+data SlowSaves { time: Duration }
+
+SlowSaves is Saves {
+  fn save(self, latest: Progress) -> Saves.save {
+    if tasks.sleep(@time) is not :woke { return :canceled }
+    Saves.save(latest)
+  }
+}
+
+// Types each key after its pause, and returns the game once it has dealt with them all.
+fn game_after(keys: [(Duration, Text)], save_time: Duration) -> Game {
+  (Stdin.input, Stdin.scheduled) = ([], [])
+  var game = Game.new(), time = 0s
+  for (pause, key) in keys {
+    time += pause
+    Stdin.after(time, key)
+  }
+
+  Stdin.after(time + 1h, "\x03")
+  with Saves = SlowSaves { time: save_time } { _ = run_on_screen(edit game) }
+  game
+}
+
+// Presses Enter and 1, and then these keys while that change is being saved.
+fn game_on_slow_disk(keys: [Str], pause: Duration) -> Game {
+  game_after((["\r", "1"] + keys).map(key => (pause, "{key}")), 600ms)
+}
+
+fn Game.first_riffs(self) -> List<Hands> { @attempts[..2].map(attempt => attempt.plan[0].hands) }
+
+test "an Esc during a slow save leaves the song" {
+  run_as_written()
+  game = game_on_slow_disk(["\x1b", down, "\r", "2"], 200ms)
+  expect game.chosen == 1 and game.is_song_open and game.first_riffs() == [:play(1), :play(2)]
+}
+
+test "an Esc during a slow save closes the hint" {
+  run_as_written()
+  game = game_on_slow_disk(["h", "\x1b", "2"], 150ms)
+  expect game.dialog is none and game.first_riffs() == [:play(2), :rest]
+}
+
+test "a key with Alt during a slow save does nothing" {
+  run_as_written()
+  game = game_on_slow_disk(["\x1b2"], 200ms)
+  expect game.chosen == 0 and game.is_song_open and game.first_riffs() == [:play(1), :rest]
 }
 
 // Runs the game under this TERM, and reads back what an emulator makes of its output.
