@@ -178,6 +178,58 @@ test "a key with Alt during a slow save does nothing" {
   expect game.chosen == 0 and game.is_song_open and game.first_riffs() == [:play(1), :rest]
 }
 
+test "a run that's started during a slow save counts from its Space" {
+  run_as_written()
+
+  // The run ends at bar 2 after 600 ms, so the 2 is an edit.
+  game = game_after([(1s, "\r1"), (200ms, " "), (700ms, "2")], each(0s, 600ms, 5s))
+  expect game.attempts[0].plan[..2].map(move => move.hands) == [:play(1), :play(2)]
+}
+
+// These are Esc, Alt keys, Ctrl keys, a paste, a focus report and parts of keys, among plain ones.
+const typed_keys: List<Text> = [
+  "\x1b",
+  "\x1b",
+  "\x1b2",
+  "\x1b[",
+  "\x1bO",
+  "\x1b[1;",
+  "\x01",
+  "\x1b[1;5C",
+  "\x1b[200~ 3\x1b[201~",
+  "\x1b[I",
+  "\x1b[C",
+  "\x1b[D",
+  down,
+  "\r",
+  "\r",
+  " ",
+  " ",
+  " ",
+  "1",
+  "2",
+  "3",
+  "r",
+  "x",
+  "z",
+  "h",
+  "c",
+  "y",
+  "q",
+]
+
+test "a slow disk doesn't change what any keys do, however they're timed" (_run: u16) {
+  set_time_limit(120s)
+  run_as_written()
+  Saves.trouble = sim.one_of([none, some("the disk is full")])
+
+  // This plans six bars of the first song, so that a run lasts for a while.
+  opening: List<(Duration, Text)> = [(1s, "\rr1,2,rs,,1,1".replace(",", "\x1b[C"))]
+  pauses = [0ms, 13ms, 41ms, 59ms, 211ms, 587ms, 647ms, 1301ms]
+  keys = opening + List.filled_by(12, _ => (sim.one_of(pauses), sim.one_of(typed_keys)))
+  expect game_after(keys, sim.one_of([30ms, 150ms, 600ms, 4s])) == game_after(keys, 0s)
+}
+
 // Runs the game under this TERM, and reads back what an emulator makes of its output.
 fn shown_on(term: Str, take game: Game) -> List<Row> {
   Env.vars["TERM"] = term
