@@ -30,6 +30,7 @@ None.
 18. Any number of edits, followed by as many presses of z, leaves my plan exactly as it was before them.
 19. One z changes at most one bar of one plan, and I'm then looking at that bar.
 20. If q ends the game without asking, the next game has every plan and best that I had.
+21. A slow disk makes me wait, but doesn't change what my keys do.
 
 ## Other rules that a player would notice
 - She walks on holding the instrument that opens the song.
@@ -77,6 +78,8 @@ None.
   Ctrl is held, so Ctrl-C still quits.
 - A key with Alt does nothing but stop a run. Esc with another key less than 50 ms behind it counts
   as one, since a terminal sends them alike.
+- Keys are timed when they reach the game, even during a save. So a run counts from its Space, and
+  may be part way through, or over, by the time that a slow save lets it be shown.
 - When a loop's layers don't all fit on the screen, the oldest share a row.
 - In 16 colors an instrument's riffs share one color: drums cyan, bass blue, guitar green, keys
   magenta and sax yellow. The current bar keeps its gray background, and gray marks in it turn white.

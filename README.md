@@ -43,6 +43,10 @@ Letter keys are lower case only. Backspace and Delete erase as x does, but a Bac
 terminal sends as Ctrl-H does nothing. Ctrl-C and signals end the game without checking the save.
 Ctrl-C may wait for a save that's under way, or for a paste to end.
 
+On a slow disk your keys wait for each save, and then do what they would have done at once. The limit
+is the same on any disk: an Esc with another key less than 50 ms behind it can't be told from that
+key with Alt, which does nothing but stop a run.
+
 An edit is a riff, instrument, switch or erase key that changed the plan. Each song remembers its
 edits until you clear its plan, bring back its best or end the game. There's no redo, and z never
 takes back a best or its stars.
@@ -96,7 +100,8 @@ No index, conversion or arithmetic in the game's own code can panic, except for 
 
 These proofs stop at the screen and at the file. Showing "Not saved", and reading and writing the file,
 are only tested. The proofs say what a key can't change, so a game that ignored every key would pass
-them too. They trust the term_ui library to report the keys that were pressed, one at a time.
+them too. They trust the term_ui library and src/keyboard.stet to report the keys that were pressed,
+one at a time.
 
 ## What's only tested
 - Every song can be won, from the keyboard. The plans are in src/solutions.tests, so don't look.
@@ -110,6 +115,7 @@ them too. They trust the term_ui library to report the keys that were pressed, o
   can't save, and which keys close the box. No other key saves unless it changes something.
 - What was shown without "Not saved" comes back after a kill, a power cut or a disk error in the middle
   of a save. That's on a simulated machine, and the built game is also killed and resumed.
+- Random keys with random pauses leave the same game whether saves are slow or instant.
 - A damaged save, or one that's in use, is refused, and no file but the latest save is written over.
   That's tried on random runs of saves, disk errors and backups that are put back.
 - All that's drawn. Each cell of the timeline and of the loops' panels, with its color and the ✗, is

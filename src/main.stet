@@ -13,6 +13,7 @@ import terminal
 import extra/term_ui as ui
 import server/mailbox
 import ./game { Game }
+import ./keyboard
 import ./look
 import ./progress { Progress, Saves }
 import ./save_file { SaveFile }
@@ -35,15 +36,24 @@ Options is cli.Cli { save as "--save FILE" }
 const time_to_stop = 5s
 
 // The game has no Alt keys, but has to read them as such, or each would act as Esc and then a key.
-const options = ui.Options { uses_alt: true, uses_mouse: false }
+// keyboard.FromBacklog needs leaves_type_ahead.
+const options = ui.Options { uses_alt: true, uses_mouse: false, leaves_type_ahead: true }
+
+fn run_view(edit game: Game) -> ui.Ending {
+  palette = look.TerminalPalette { support: ScreenIo.palette() }
+  with ScreenIo, keyboard.KeyTimes = keyboard.FromBacklog {} {
+    ui.run(edit game, options, (edit draft, edit provider) => {
+      with ui.View = edit provider, look.Palette = palette { view.show(edit draft) }
+    })
+  }
+}
 
 // Takes over the terminal, runs the view until it ends, and then puts the terminal back.
 fn run_on_screen(edit game: Game) -> ui.Ending {
   (ending, received) = terminal.full_screen(time_to_stop, screen => with ScreenIo = screen.io() {
-    palette = look.TerminalPalette { support: ScreenIo.palette() }
-    ui.run(edit game, options, (edit draft, edit provider) => {
-      with ui.View = edit provider, look.Palette = palette { view.show(edit draft) }
-    })
+    with keyboard.Keys = keyboard.Backlog.new() {
+      tasks.cancel_when(() => run_view(edit game), () => keyboard.listen(options.max_paste_bytes))
+    }
   })
 
   // If a signal stopped the program, it exits by that signal once main has returned.

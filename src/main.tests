@@ -178,6 +178,25 @@ test "a key with Alt during a slow save does nothing" {
   expect game.chosen == 0 and game.is_song_open and game.first_riffs() == [:play(1), :rest]
 }
 
+test "Ctrl-J isn't Enter" {
+  run_as_written()
+  expect game_after([(1s, "\n")], 0s) == Game.new()
+}
+
+test "keys that follow Ctrl-Z during a slow save aren't the game's" {
+  run_as_written()
+  game = game_on_slow_disk(["\x1a", "2"], 200ms)
+  expect game.first_riffs() == [:play(1), :rest]
+}
+
+test "keys that are waiting for a save still count if the input ends" {
+  run_as_written()
+  (Stdin.input, Stdin.stays_open) = (copy "\r12".bytes, false)
+  var game = Game.new()
+  with Saves = SlowSaves { time: 600ms } { expect run_on_screen(edit game) is :interrupted }
+  expect Saves.kept == game.progress() and game.first_riffs() == [:play(2), :rest]
+}
+
 test "a run that's started during a slow save counts from its Space" {
   run_as_written()
 
@@ -218,6 +237,9 @@ const typed_keys: List<Text> = [
   "q",
 ]
 
+// These start and stop runs often, and each m shows in the plan where one was stopped.
+const keys_of_runs: List<Text> = [" ", " ", " ", "m", "m", "\x1b", "\x01"]
+
 test "a slow disk doesn't change what any keys do, however they're timed" (_run: u16) {
   set_time_limit(120s)
   run_as_written()
@@ -226,7 +248,8 @@ test "a slow disk doesn't change what any keys do, however they're timed" (_run:
   // This plans six bars of the first song, so that a run lasts for a while.
   opening: List<(Duration, Text)> = [(1s, "\rr1,2,rs,,1,1".replace(",", "\x1b[C"))]
   pauses = [0ms, 13ms, 41ms, 59ms, 211ms, 587ms, 647ms, 1301ms]
-  keys = opening + List.filled_by(12, _ => (sim.one_of(pauses), sim.one_of(typed_keys)))
+  choices = each(typed_keys, keys_of_runs)
+  keys = opening + List.filled_by(12, _ => (sim.one_of(pauses), sim.one_of(choices)))
   expect game_after(keys, sim.one_of([30ms, 150ms, 600ms, 4s])) == game_after(keys, 0s)
 }
 

@@ -2,6 +2,7 @@
 import extra/term_ui as ui
 import extra/tui { Key, Run, Style }
 import ./attempt { Attempt, is_same_or_better }
+import ./keyboard { KeyTimes }
 import ./look { ink }
 import ./pedal_view
 import ./performance { Performance }
@@ -106,12 +107,27 @@ fn key_help(attempt: Attempt) {
 
 const bar_time = 600ms
 
+// A run counts from when Space was pressed, even if that key then had to wait for a save.
+fn start_run(edit attempt: Attempt) {
+  claim attempt.has_same_work(old attempt)
+
+  attempt.start_run()
+  var until_beat = bar_time - KeyTimes.head_start()
+  while until_beat <= 0s and attempt.is_running {
+    attempt.advance_run()
+    until_beat += bar_time
+  }
+
+  // The full period only applies after this first beat.
+  if attempt.is_running { _ = ui.every("bar", until_beat) }
+}
+
 fn run_through(edit attempt: Attempt) {
   if ui.every("bar", bar_time) { attempt.advance_run() }
 
   // A key only stops the run, since the bar that it was meant for may have just gone by.
   ui.intercept_keys(event => {
-    if event is :key(_, mods) and mods.has_ctrl { return false }
+    if not keyboard.stops_run(event) { return false }
     attempt.stop_run()
     true
   })
@@ -120,7 +136,7 @@ fn run_through(edit attempt: Attempt) {
 fn stepping_keys(edit attempt: Attempt) {
   claim attempt.plan == old attempt.plan and attempt.best == old attempt.best
 
-  if ui.is_pressed(:char(' ')) { attempt.start_run() }
+  if ui.is_pressed(:char(' ')) { start_run(edit attempt) }
   if ui.is_pressed(:left) { attempt.step_to(attempt.bar - 1) }
   if ui.is_pressed(:right) { attempt.step_to(attempt.bar + 1) }
   if ui.is_pressed(:home) { attempt.step_to(0) }
