@@ -293,6 +293,25 @@ test "an exact copy of the latest save is the game's own" with scenarios {
   })
 }
 
+test "keys keep their timing while any call on the save or its lock hangs" with scenarios {
+  stalled = each(save, lock, "/home/me")
+  on_machine(() => {
+    game = start("")
+    press(game, "\r3", "In bar 1 she plays guitar riff 3.")
+    scenarios.set_disk_fault(:stalled(stalled))
+    for key in ["1", "\x1b", down, "\r", "2"] {
+      game.type_text(key)
+      scenarios.wait(200ms)
+    }
+
+    expect screen(game).contains("In bar 1 she plays guitar riff 3.")  // Riff 1 isn't saved yet.
+    scenarios.set_disk_fault(:ok)
+    press(game, "", "In bar 1 she plays drums riff 2.")
+    press(game, "q{home}\r", "In bar 1 she plays guitar riff 1.")
+    quit(game, "qq")
+  })
+}
+
 test "through a kill, a power cut or a bad disk, nothing that was shown as saved is lost"
     with scenarios {
   set_time_limit(120s)
