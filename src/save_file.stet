@@ -1,4 +1,5 @@
 // The file that holds the player's progress.
+import cores
 import file_details
 import io
 import ./game { Game }
@@ -53,9 +54,16 @@ fn SaveFile.load_from(edit self, path: Path) -> Game {
   game
 }
 
+// Every call on a file goes through this. Most would otherwise stop the task that times the keys.
+fn unblocked<R: Owned>(path: Path, calls: concurrent fn() -> R fails io.Error) -> R {
+  cores.without_blocking(calls) catch cores.Interrupted(_) { fail io.error(path, :canceled) }
+}
+
 fn read(path: Path) -> List<u8>? {
-  if io.stat(path) is none { return none }
-  file_details.open_regular_file(path).read_all(max_bytes)
+  unblocked(path, () => {
+    if io.stat(path) is none { return none }
+    some(file_details.open_regular_file(path).read_all(max_bytes))
+  })
 }
 
 fn game_in(contents: List<u8>?) -> Game {
@@ -65,13 +73,16 @@ fn game_in(contents: List<u8>?) -> Game {
 // The lock is on a file beside the save, since each save is a new file. It ends with the process.
 // It's taken again if that file has gone, as when its folder was removed and made again.
 fn SaveFile.hold_lock(edit self, path: Path, wait: Duration) {
-  lock_path: Path = "{file_details.resolve_link(path)}.lock"
-  if @lock is some(lock) and io.stat(lock_path) is some(named) {
-    held = file_details.metadata_of(lock.file)
-    if held.device == named.device and held.inode == named.inode { return }
-  }
+  lock_path: Path = "{unblocked(path, () => file_details.resolve_link(path))}.lock"
+  if unblocked(path, () => @holds(lock_path)) { return }
+  @lock = unblocked(path, () => io.lock(lock_path, wait))
+}
 
-  @lock = io.lock(lock_path, wait)
+fn SaveFile.holds(self, lock_path: Path) -> Bool {
+  lock = @lock else return false
+  named = io.stat(lock_path) else return false
+  held = file_details.metadata_of(lock.file)
+  held.device == named.device and held.inode == named.inode
 }
 
 // Returns why it isn't saved, or none once it's safely on the disk. If it's there already, this
@@ -93,17 +104,22 @@ fn SaveFile.is_intact(self) -> Bool {
 
 fn SaveFile.write(edit self, path: Path, contents: List<u8>) {
   @hold_lock(path, 0s)
-  var is_replacing = false
-  io.update(path, max_bytes, 0s, found => {
-    is_replacing = if found is some(there) { @is_own(there) } else { true }
-    if not is_replacing { fail io.error(path, :exists) }
+
+  // Without this first look, a failed write could take someone else's file for its own work.
+  @refuse_other_file(path, read(path))
+  unblocked(path, () => io.update(path, max_bytes, 0s, found => {
+    @refuse_other_file(path, found)
     contents
-  }) catch e {
-    if is_replacing { @note_failed_write(path, contents) }
+  })) catch e {
+    @note_failed_write(path, contents)
     fail e
   }
 
   @own_contents = [contents]
+}
+
+fn SaveFile.refuse_other_file(self, path: Path, found: [u8]?) {
+  if found is some(there) and not @is_own(there) { fail io.error(path, :exists) }
 }
 
 fn SaveFile.is_own(self, contents: [u8]) -> Bool { @own_contents.any(own => own == contents) }

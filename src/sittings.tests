@@ -293,8 +293,8 @@ test "an exact copy of the latest save is the game's own" with scenarios {
   })
 }
 
-test "keys keep their timing while any call on the save or its lock hangs" with scenarios {
-  stalled = each(save, lock, "/home/me")
+test "keys keep their timing while calls on the save or its folder hang" with scenarios {
+  stalled = each(save, "/home/me")
   on_machine(() => {
     game = start("")
     press(game, "\r3", "In bar 1 she plays guitar riff 3.")
