@@ -312,6 +312,26 @@ test "keys keep their timing while calls on the save or its folder hang" with sc
   })
 }
 
+test "a read-only lock file is named, and deleting it mends that" with scenarios {
+  on_machine(() => {
+    quit(start(""), "\r1qq")
+    set_mode(lock, 0o400)
+    game = start("")
+    press(game, "\r2", "Not saved: can't open .lock file")
+    remove_file(lock)
+    press(game, "3", "In bar 1 she plays guitar riff 3.")
+    expect not screen(game).contains("Not saved")
+    quit(game, "qq")
+
+    remove_file(lock)
+    set_mode("/home/me", 0o500)
+    next = start("")
+    press(next, "\r", "In bar 1 she plays guitar riff 3.")
+    press(next, "1", "Not saved: permission denied")
+    quit(next, "qqy")
+  })
+}
+
 test "through a kill, a power cut or a bad disk, nothing that was shown as saved is lost"
     with scenarios {
   set_time_limit(120s)
