@@ -54,6 +54,37 @@ test "a file is in use before and after it's saved, under any name, until its ga
   _ = loaded("save")
 }
 
+type LockFile = absent | usable | read_only | unreadable | pipe | broken_link
+
+test "the lock file is blamed exactly when one is there that can't be opened" {
+  (lock, is_save_writable, is_folder_writable) =
+    (each(LockFile.all), each(true, false), each(true, false))
+  io.make_folders("folder")
+  io.save("folder/save", with_riff(1).encode())
+  file_details.make_symlink("folder/save", "link")
+  if lock is :usable | :read_only | :unreadable { io.save("folder/save.lock", "") }
+  match lock {
+    :absent | :usable => {}
+    :read_only => file_details.chmod("folder/save.lock", 0o400)
+    :unreadable => file_details.chmod("folder/save.lock", 0)
+    :pipe => file_details.make_pipe("folder/save.lock", 0o600)
+    :broken_link => file_details.make_symlink("later/lock", "folder/save.lock")
+  }
+
+  if not is_save_writable { file_details.chmod("folder/save", 0o400) }
+  if not is_folder_writable { file_details.chmod("folder", 0o500) }
+
+  var file = opened(each("folder/save", "link"))
+  if lock is not :absent | :usable {
+    expect file.save(with_riff(2)) == "can't open .lock file"
+    if not is_folder_writable { return }
+    io.remove("folder/save.lock")
+  }
+
+  is_writable = is_save_writable and is_folder_writable
+  expect file.save(with_riff(2)) == if is_writable { none } else { "permission denied" }
+}
+
 test "a full disk leaves the old save, and the next try can work" {
   var file = opened("save")
   expect file.save(with_riff(1)) is none
