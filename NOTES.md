@@ -64,6 +64,8 @@ None.
   or the second in a window that's too small. Each change tries again, as does q on the set list.
 - A game that can't make its lock file, as in a missing or read-only folder, still starts. It saves
   nothing, and keeps no other game out, until it can. With no HOME and no --save, it never saves.
+  It's the same with a lock file that's there and can't be opened, for which it says "can't open .lock
+  file", even if the folder is read-only too.
 - A save that's deleted during a game is made again at the next change, or at q on the set list. One
   that's replaced or edited is left alone, and the game says "Not saved" until that file is moved
   away. Another program's write in the instant of a save may be lost.

@@ -45,7 +45,7 @@ fn SaveFile.load_from(edit self, path: Path) -> Game {
 
   // Any other trouble with the lock is met again at the first save, and is shown then.
   @hold_lock(path, time_to_let_go) catch e {
-    if e.reason is :busy { fail e }
+    if e is io.Error(error) and error.reason is :busy { fail error }
   }
 
   contents = read(path)
@@ -70,12 +70,21 @@ fn game_in(contents: List<u8>?) -> Game {
   if contents is some(saved) { Game.resume(progress.decode(saved)) } else { Game.new() }
 }
 
+data UnusableLockFile {}
+
 // The lock is on a file beside the save, since each save is a new file. It ends with the process.
 // It's taken again if that file has gone, as when its folder was removed and made again.
 fn SaveFile.hold_lock(edit self, path: Path, wait: Duration) {
   lock_path: Path = "{unblocked(path, () => file_details.resolve_link(path))}.lock"
   if unblocked(path, () => @holds(lock_path)) { return }
-  @lock = unblocked(path, () => io.lock(lock_path, wait))
+  @lock = unblocked(path, () => io.lock(lock_path, wait)) catch e {
+    is_refusal = e.reason is :denied | :not_file | :missing | :not_folder | :invalid
+    if is_refusal and unblocked(path, () => io.stat_no_follow(lock_path)) is not none {
+      fail UnusableLockFile {}
+    }
+
+    fail e
+  }
 }
 
 fn SaveFile.holds(self, lock_path: Path) -> Bool {
@@ -90,7 +99,13 @@ fn SaveFile.holds(self, lock_path: Path) -> Bool {
 pub fn SaveFile.save(edit self, latest: Progress) -> Text? {
   if @kept != latest { @kept = none } else if @is_intact() { return none }
   path = @path else return "HOME isn't set"
-  @write(path, latest.encode()) catch e { return explain(e) }
+  @write(path, latest.encode()) catch e {
+    return match e {
+      UnusableLockFile(_) => "can't open .lock file"
+      io.Error(error) => explain(error)
+    }
+  }
+
   @kept = latest
   none
 }

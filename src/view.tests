@@ -549,12 +549,12 @@ test "no box or notice hides that the game isn't saved" (columns: Columns, lines
 test "the longest reason fits beside each song's title and presses, until a save works" {
   index = each(0..songs.size)
   song = songs[index]
-  Saves.trouble = "its folder is missing"
+  reason = each("its folder is missing", "can't open .lock file")
+  Saves.trouble = reason
   var game = Game.new(), session = ui.Session.new((80, 24))
   keys = "{down.repeat(index)}\r{keys_for(solutions()[index])}cy{"m,".repeat(song.bars.size)}"
   heading = "{song.title} Presses {song.bars.size}, best {song.par}, par {song.par}"
-  expect rows(press(edit session, edit game, keys))[0]
-    == "{heading} Not saved: its folder is missing"
+  expect rows(press(edit session, edit game, keys))[0] == "{heading} Not saved: {reason}"
 
   Saves.trouble = none
   expect press(edit session, edit game, left).contains("Not saved")
