@@ -332,6 +332,24 @@ test "a read-only lock file is named, and deleting it mends that" with scenarios
   })
 }
 
+test "a link into a missing folder says so, and is saved through once that's made" with scenarios {
+  arguments = each("", "--save {save}")
+  on_machine(() => {
+    main_host().run_function(() => file_details.make_symlink("sync/looper", save))
+    game = start(arguments)
+    press(game, "\r1", "Not saved: its folder is missing")
+    make_folder("/home/me/sync")
+    press(game, "2", "In bar 1 she plays guitar riff 2.")
+    expect not screen(game).contains("Not saved")
+    quit(game, "qq")
+    expect main_host().run_function(() => file_details.link_target(save)) == "sync/looper"
+
+    next = start("--save /home/me/sync/looper")
+    press(next, "\r", "In bar 1 she plays guitar riff 2.")
+    quit(next, "qq")
+  })
+}
+
 test "through a kill, a power cut or a bad disk, nothing that was shown as saved is lost"
     with scenarios {
   set_time_limit(120s)
