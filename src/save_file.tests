@@ -54,6 +54,30 @@ test "a file is in use before and after it's saved, under any name, until its ga
   _ = loaded("save")
 }
 
+test "a save fails for the same reason by any links as by its own name" {
+  (target, reason) = each(
+    ("missing/save", "its folder is missing"),
+    ("missing/deeper/save", "its folder is missing"),
+    ("file/save", "its folder is missing"),
+    ("read_only/save", "permission denied"),
+    ("closed/save", "permission denied"),
+  )
+
+  path = system.any_path(target)
+  file_details.make_symlink(path, "link")
+  file_details.make_symlink("link", "chain")
+  file_details.make_symlink(system.any_path("/here/{target}"), "absolute")
+  file_details.make_symlink(".", "same_folder")
+  names: List<Path> = [path, "link", "chain", "absolute", "same_folder/link"]
+  var file = opened(names[each(0..names.size)])
+
+  io.save("file", "hello")
+  file_details.make_folder("read_only", 0o500)
+  file_details.make_folder("closed", 0o700)
+  file_details.chmod("closed", 0)
+  expect file.save(with_riff(1)) == reason
+}
+
 type LockFile = absent | usable | read_only | unreadable | pipe | broken_link
 
 test "the lock file is blamed exactly when one is there that can't be opened" {
