@@ -75,7 +75,7 @@ data UnusableLockFile {}
 // The lock is on a file beside the save, since each save is a new file. It ends with the process.
 // It's taken again if that file has gone, as when its folder was removed and made again.
 fn SaveFile.hold_lock(edit self, path: Path, wait: Duration) {
-  lock_path: Path = "{unblocked(path, () => file_details.resolve_link(path))}.lock"
+  lock_path: Path = "{unblocked(path, () => target_of(path))}.lock"
   if unblocked(path, () => @holds(lock_path)) { return }
   @lock = unblocked(path, () => io.lock(lock_path, wait)) catch e {
     is_refusal = e.reason is :denied | :not_file | :missing | :not_folder | :invalid
@@ -84,6 +84,13 @@ fn SaveFile.hold_lock(edit self, path: Path, wait: Duration) {
     }
 
     fail e
+  }
+}
+
+// resolve_link also says :denied of a link into a missing folder, where no permission is lacking.
+fn target_of(path: Path) -> Path {
+  file_details.resolve_link(path) catch e {
+    fail if e.reason is :denied and io.stat(path) is none { io.error(path, :missing) } else { e }
   }
 }
 
