@@ -67,8 +67,8 @@ None.
   It's the same with a lock file that's there and can't be opened, for which it says "can't open .lock
   file", even if the folder is read-only too.
 - A save that's deleted during a game is made again at the next change, or at q on the set list. One
-  that's replaced or edited is left alone, and the game says "Not saved" until that file is moved
-  away. Another program's write in the instant of a save may be lost.
+  that's replaced or edited is left alone, and the game says "Not saved". Moving that file away lets
+  it save again. Another program's write in the instant of a save may be lost.
 - An exact copy of the latest save counts as the game's own. If a save fails and the file can't be read
   just then either, both the old save and the new one count, until it can tell which is there.
 - q on the set list quits at once, and writes nothing, if the save is intact and no change has failed

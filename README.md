@@ -12,12 +12,13 @@ none.
 
 Each change is saved as you make it, in `.looper-save` in your home folder, or in the file that you
 give with `--save FILE`. If that fails, the screen says "Not saved", and why. One game at a time can
-use a save. It locks an empty file beside it, whose name ends in `.lock`, and which it leaves there. If it
-says "can't open .lock file", deleting that file mends it.
+use a save. It locks an empty file beside it, whose name ends in `.lock`, and leaves that there. If
+it says "can't open .lock file", deleting that file mends it.
 
 If it says "another file is there", something has replaced or edited your save, and the game leaves
 that file alone, even if it's a backup of your own. Move it away, and the game can save again. What
-another program writes in the very instant of a save may be lost.
+another program writes in the very instant of a save may be lost. And if a save fails when the file
+can't even be read, the game can't tell whether it got there, so it takes either version for its own.
 
 ## How to play
 In each bar she plays one riff, rests, or spends the bar picking up another instrument. She can also
