@@ -105,7 +105,7 @@ them too. They trust the term_ui library and src/keyboard.stet to report the key
 one at a time.
 
 ## What's only tested
-- Every song can be won, from the keyboard. The plans are in src/solutions.tests, so don't look.
+- Every song can be won, from the keyboard. The plans are in src/testing/solutions.tests, so don't look.
 - Each song can be won at par, and not under it. A test searches every plan, with the game's own pedal.
 - The pedal agrees with a separate model of the rules, on random plans.
 - What each key does, and where a run-through stops. Each key is compared with a model on each

@@ -1,5 +1,5 @@
-import ./notation { plan_of }
 import ./song { score }
+import ./testing/notation { plan_of }
 
 fn three_bars() -> Attempt {
   bars = score(["d 111", "b ..1"])

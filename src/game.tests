@@ -1,15 +1,13 @@
 import sim
-import ./screen
-import ./solutions { solutions }
 import ./stage { Move, Press }
+import ./testing/attempts { random_attempt, won_attempt }
+import ./testing/solutions { solutions }
 
 fn load(contents: [u8]) -> Game { Game.resume(progress.decode(contents)) }
 
 fn game_with(covered: [Size]) -> Game {
   var game = Game.new()
-  for index in covered {
-    game.attempts[index] = screen.attempt_at(index, solutions()[index])
-  }
+  for index in covered { game.attempts[index] = won_attempt(index) }
 
   game
 }
@@ -18,7 +16,7 @@ test "every plan and best comes back, at bar 1 and loop A" (_run: u16) {
   var game = game_with(List.filled_by(4, _ => Sim.below(songs.size)))
   game.attempts[Sim.below(songs.size)].erase_bar()
   index = Sim.below(songs.size)
-  (game.attempts[index], game.is_song_open) = (screen.random_attempt(index), true)
+  (game.attempts[index], game.is_song_open) = (random_attempt(index), true)
 
   loaded = load(game.progress().encode())
   expect loaded.attempts.map(each => each.plan) == game.attempts.map(each => each.plan)

@@ -3,16 +3,15 @@ import sim
 import extra/term_ui as ui
 import extra/tui { Key, Mods }
 import ./attempt { Attempt }
-import ./fake_saves { FakeSaves }
 import ./game { Dialog, Game }
 import ./looper { Switch }
-import ./model
 import ./music { Instrument }
 import ./progress { Saves }
-import ./screen
 import ./set_list { songs }
-import ./solutions { solutions }
 import ./stage { Hands, Move, Press }
+import ./testing/attempts { random_attempt, won_attempt }
+import ./testing/fake_saves { FakeSaves }
+import ./testing/model
 import ./view
 
 with Saves = FakeSaves {}
@@ -226,10 +225,10 @@ fn all_keys() -> List<Key> {
 // Most songs start out won, or else random keys would never see what follows a win.
 fn random_game() -> Game {
   var game = Game.new()
-  for index, plan in solutions() { game.attempts[index] = screen.attempt_at(index, plan) }
+  for index in 0..songs.size { game.attempts[index] = won_attempt(index) }
   for _ in 0..Sim.below(6) {
     index = Sim.below(songs.size)
-    game.attempts[index] = screen.random_attempt(index)
+    game.attempts[index] = random_attempt(index)
   }
 
   game.chosen = Sim.below(songs.size)
@@ -285,7 +284,7 @@ fn check_keys(take game: Game, steps: [Step]) {
 // The last song is chosen. It's won, and left on a bar that has a move for her hands and her foot.
 fn game_in_progress() -> Game {
   var game = Game.new()
-  (game.attempts[11], game.chosen) = (screen.attempt_at(11, solutions()[11]), 11)
+  (game.attempts[11], game.chosen) = (won_attempt(11), 11)
   game.attempts[11].step_to(5)
   game
 }

@@ -5,14 +5,14 @@ import sockets { FakeSignals }
 import system { FakeDisk, FakeEnv, FakeLog, FakeStdin, FakeStdout }
 import unix { FakeTerminal }
 import extra/tui { Color }
-import ./fake_saves { FakeSaves }
 import ./game { Dialog }
 import ./look
 import ./music { Instrument, Part }
-import ./screen { Row }
 import ./set_list { songs }
-import ./solutions { solutions }
 import ./stage { Hands }
+import ./testing/attempts { random_attempt, won_attempt }
+import ./testing/fake_saves { FakeSaves }
+import ./testing/screen { Row }
 
 with Env = FakeEnv.new(),
   Fs, Disk, FileInfo, FileControl = FakeDisk.new(),
@@ -113,7 +113,7 @@ test "a key with Alt is one keystroke, which changes nothing on any screen" {
   set_time_limit(120s)
   run_as_written()
   var game = Game.new()
-  (game.attempts[11], game.chosen) = (screen.attempt_at(11, solutions()[11]), 11)
+  (game.attempts[11], game.chosen) = (won_attempt(11), 11)
   (is_song_open, is_running, dialog) = each(screens)
   (game.is_song_open, game.dialog) = (is_song_open, dialog)
   game.attempts[11].step_to(0)
@@ -320,7 +320,7 @@ test "in 16 colors as in 256, every mark shows, and no instrument looks like ano
   run_as_written()
   (is_song_open, is_running, dialog) = each(screens)
   var game = Game { ..Game.new(), chosen: Sim.below(songs.size), is_song_open, dialog }
-  game.attempts[game.chosen] = screen.random_attempt(game.chosen)
+  game.attempts[game.chosen] = random_attempt(game.chosen)
   if is_running { game.attempts[game.chosen].start_run() }
 
   in_256 = shown_on("xterm-256color", game).flat_map(row => row)

@@ -1,10 +1,11 @@
 // These read each loop's panel from the screen, and compare it with what the model says.
 import extra/tui
-import ./model { Take, Tape }
-import ./notation { plan_of }
 import ./attempt { Attempt }
-import ./screen { Cell, Row }
 import ./set_list { songs }
+import ./testing/attempts { attempt_at, random_attempt }
+import ./testing/model { Take, Tape }
+import ./testing/notation { plan_of }
+import ./testing/screen { Cell, Row }
 
 data Panel { title: Text, border: tui.Color, room: Int, inside: List<Row> }
 
@@ -100,13 +101,13 @@ type Rows = Int where 24 <= it <= 40
 
 test "every cell of each loop's panel agrees with the model" (columns: Columns, rows: Rows) {
   set_time_limit(120s)
-  attempt = screen.random_attempt(each(0..songs.size))
+  attempt = random_attempt(each(0..songs.size))
   check_pedal(attempt, (80, 24))
   check_pedal(attempt, (columns, rows))
 }
 
 test "the panels agree with the model in each bar of a plan with the most layers" {
-  var attempt = screen.attempt_at(11, plan_of(["123d123b123s123k123d12", "rrrrrrrrrrrrrrrrrrrrrm"]))
+  var attempt = attempt_at(11, plan_of(["123d123b123s123k123d12", "rrrrrrrrrrrrrrrrrrrrrm"]))
   attempt.step_to(each(0..22))
   check_pedal(attempt, (80, each(24, 40)))
 }

@@ -1,7 +1,7 @@
-import ./model
 import ./music { Instrument, Part, Sound }
-import ./notation { plan_of }
 import ./song { score }
+import ./testing/model
+import ./testing/notation { plan_of }
 
 fn song_of(bars: List<Sound>) -> Song {
   Song { title: "", story: "", hint: "", par: 0, loop_count: 2, starts_holding: :guitar, bars }

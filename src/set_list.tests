@@ -1,7 +1,7 @@
 import ./looper { Switch }
 import ./performance { perform }
-import ./solutions { solutions }
 import ./stage { Hands, Move, Press, Stage, presses }
+import ./testing/solutions { solutions }
 
 test "every song can be won" {
   expect solutions().size == songs.size

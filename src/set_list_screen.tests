@@ -1,5 +1,6 @@
-import ./screen
-import ./solutions { solutions }
+import ./testing/attempts { attempt_at }
+import ./testing/screen
+import ./testing/solutions { solutions }
 
 // Returns the screen's rows, with single spaces, when these songs are won. The others' plans are
 // right until their last bar.
@@ -8,7 +9,7 @@ fn set_list_with(won: [Size]) -> List<Text> {
   for index, plan in solutions() {
     var planned = copy plan
     if not won.has(index) { planned[plan.size - 1].hands = :rest }
-    game.attempts[index] = screen.attempt_at(index, planned)
+    game.attempts[index] = attempt_at(index, planned)
   }
 
   screen.draw_game(game, (80, 24)).map(row => screen.text_of(row).words().list().join(" "))

@@ -1,9 +1,10 @@
 // These read each cell of the timeline from the screen, and compare it with what the model says.
-import ./model { Tape }
-import ./notation { plan_of }
-import ./screen { Cell, Row }
 import ./set_list { songs }
 import ./stage { Move }
+import ./testing/attempts { attempt_at, random_attempt }
+import ./testing/model { Tape }
+import ./testing/notation { plan_of }
+import ./testing/screen { Cell, Row }
 
 fn riffs_in(sound: Sound, instrument: Instrument) -> Text {
   [1, 2, 3].filter(riff => sound.has(Part { instrument, riff })).map(riff => "{riff}").join("")
@@ -132,13 +133,13 @@ type Columns = Int where 30 <= it <= 170
 
 test "every cell of the timeline agrees with the model" (columns: Columns) {
   set_time_limit(120s)
-  attempt = screen.random_attempt(each(0..songs.size))
+  attempt = random_attempt(each(0..songs.size))
   check_timeline(attempt, (80, 24))
   check_timeline(attempt, (columns, 40))
 }
 
 test "every riff that's heard is shown, when an instrument has several at once" {
-  attempt = screen.attempt_at(0, plan_of(["123.....", "rrr....."]))
+  attempt = attempt_at(0, plan_of(["123.....", "rrr....."]))
   rows = screen.draw(attempt, (80, 24))
   heard = rows[screen.find_row(rows, "   heard")]
   expect screen.cell_at(heard, 1, width: 7) == :block("12", look.red)
@@ -147,7 +148,7 @@ test "every riff that's heard is shown, when an instrument has several at once" 
 
 test "each loop's row shows that loop" {
   plan = plan_of(["12b123..........", "r.r.......m.....", "...r..r........."])
-  rows = screen.draw(screen.attempt_at(5, plan), (80, 24))
+  rows = screen.draw(attempt_at(5, plan), (80, 24))
   top = screen.find_row(rows, " ▸ Loop A")
   expect rows[top..][..2].map(row => screen.text_of(row[screen.margin..][..16 * 4])) == [
     "REC ────END ────├───────├───────├───────MUTE╌╌╌╌├╌╌╌╌╌╌╌├╌╌╌╌╌╌╌",

@@ -1,9 +1,9 @@
 // A Session runs the view with no terminal.
-import ./fake_saves { FakeSaves }
-import ./notation { plan_of }
 import ./set_list { songs }
-import ./solutions { solutions }
 import ./stage { Move }
+import ./testing/fake_saves { FakeSaves }
+import ./testing/notation { plan_of }
+import ./testing/solutions { solutions }
 
 with Saves = FakeSaves {}
 

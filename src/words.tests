@@ -1,14 +1,11 @@
-import ./notation { plan_of }
-import ./screen
-import ./set_list { songs }
 import ./song { score }
+import ./testing/attempts { attempt_at }
+import ./testing/notation { plan_of }
 
 test "each kind of move is put into words" {
-  var attempt = Attempt.new(songs[0]), lines = List<Text>()
-  for bar, move in plan_of(["1s2.....", "rrrrmmuu"]) {
+  var attempt = attempt_at(0, plan_of(["1s2.....", "rrrrmmuu"])), lines = List<Text>()
+  for bar in 0..8 {
     attempt.step_to(bar)
-    attempt.toggle_hands(move.hands)
-    if move.foot is some(press) { attempt.toggle_switch(press.switch) }
     lines.push(narration(attempt, attempt.performance().stages))
   }
 
@@ -26,7 +23,7 @@ test "each kind of move is put into words" {
 
 test "the words name the loop that's pressed, with its own length and layers" {
   plan = plan_of(["1...............", "..m.............", "r..rrrrru......."])
-  var attempt = screen.attempt_at(5, plan), lines = List<Text>()
+  var attempt = attempt_at(5, plan), lines = List<Text>()
   attempt.choose_next_loop()  // The keys are now on loop A, but the bars keep their own presses.
   for bar in [0, 3, 6, 7, 8] {
     attempt.step_to(bar)

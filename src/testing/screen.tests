@@ -1,45 +1,11 @@
 // Draws a plan, and reads the screen back with its colors.
-import sim
 import extra/term_ui as ui
 import extra/tui { Color, Frame, Run }
-import ./attempt { Attempt }
+import ../attempt { Attempt }
+import ../game { Game }
+import ../progress { Saves }
+import ../view
 import ./fake_saves { FakeSaves }
-import ./game { Game }
-import ./model
-import ./progress { Saves }
-import ./set_list { songs }
-import ./solutions { solutions }
-import ./stage { Move }
-import ./view
-
-pub fn attempt_at(song_index: Size, plan: [Move]) -> Attempt {
-  var attempt = Attempt.new(songs[song_index])
-  for bar, move in plan {
-    attempt.step_to(bar)
-    attempt.toggle_hands(move.hands)
-    press = move.foot else continue
-    if attempt.loop_index != press.loop_index { attempt.choose_next_loop() }
-    attempt.toggle_switch(press.switch)
-  }
-
-  expect attempt.plan == plan
-  attempt
-}
-
-// Follows the song's winning plan for a while and then goes astray, so any bar may be the first to
-// depart. It's left on a random bar and loop.
-pub fn random_attempt(song_index: Size) -> Attempt {
-  song = songs[song_index]
-  var plan = copy solutions()[song_index]
-  for bar in Sim.below(plan.size + 1)..plan.size {
-    plan[bar] = model.random_move(song.instruments(), song.loop_count)
-  }
-
-  var attempt = attempt_at(song_index, plan)
-  attempt.step_to(plan.size - 1 - Sim.below(plan.size))
-  if Sim.below(2) == 1 { attempt.choose_next_loop() }
-  attempt
-}
 
 // A row of the screen, with a Run for each column. Everything that the game draws is one wide.
 pub type Row = List<Run>

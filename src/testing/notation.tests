@@ -1,7 +1,7 @@
 // Plans as text, for tests.
-import ./looper { Switch }
-import ./music { Instrument }
-import ./stage { Hands, Move, Press }
+import ../looper { Switch }
+import ../music { Instrument }
+import ../stage { Hands, Move, Press }
 
 // Each line has a character for each bar, which is a dot for nothing. The first is for her hands:
 // a riff to play, or the letter of an instrument to pick up. Then each loop has a line of r, m or

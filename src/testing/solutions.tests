@@ -1,6 +1,6 @@
 // A winning plan for each song on the set list, in order.
 import ./notation { plan_of }
-import ./stage { Move }
+import ../stage { Move }
 
 pub fn solutions() -> List<List<Move>> {
   [

@@ -2,9 +2,9 @@
 // played, and the part comes back a whole number of loop lengths later. It shares no code with the
 // game, and has to stay that way.
 import sim
-import ./looper { Switch }
-import ./music { Instrument, Part, Sound }
-import ./stage { Hands, Move, Press }
+import ../looper { Switch }
+import ../music { Instrument, Part, Sound }
+import ../stage { Hands, Move, Press }
 
 pub data Take { is_open: Bool = true, played: List<(Int, Part)> = [] }
 

@@ -1,5 +1,5 @@
 // Stands in for the save file, in tests of the screen and the keys.
-import ./progress { Progress, Saves }
+import ../progress { Progress, Saves }
 
 pub shared type FakeSaves {
   pub trouble: Text? = none,
