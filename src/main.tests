@@ -13,6 +13,7 @@ import ./stage { Hands }
 import ./testing/attempts { random_attempt, won_attempt }
 import ./testing/fake_saves { FakeSaves }
 import ./testing/screen { Row }
+import ./testing/typing { down, left, right, typed, win }
 
 with Env = FakeEnv.new(),
   Fs, Disk, FileInfo, FileControl = FakeDisk.new(),
@@ -128,8 +129,6 @@ test "a key with Alt is one keystroke, which changes nothing on any screen" {
   expect game == expected
 }
 
-const down = "\x1b[B"
-
 data SlowSaves { time: Duration }
 
 SlowSaves is Saves {
@@ -217,8 +216,8 @@ const typed_keys: List<Text> = [
   "\x1b[1;5C",
   "\x1b[200~ 3\x1b[201~",
   "\x1b[I",
-  "\x1b[C",
-  "\x1b[D",
+  right,
+  left,
   down,
   "\r",
   "\r",
@@ -246,7 +245,7 @@ test "a slow disk doesn't change what any keys do, however they're timed" (_run:
   Saves.trouble = sim.one_of([none, some("the disk is full")])
 
   // This plans six bars of the first song, so that a run lasts for a while.
-  opening: List<(Duration, Text)> = [(1s, "\rr1,2,rs,,1,1".replace(",", "\x1b[C"))]
+  opening: List<(Duration, Text)> = [(1s, typed("\r{win.trim_suffix(",2,3")}"))]
   pauses = [0ms, 13ms, 41ms, 59ms, 211ms, 587ms, 647ms, 1301ms]
   choices = each(typed_keys, keys_of_runs)
   keys = opening + List.filled_by(12, _ => (sim.one_of(pauses), sim.one_of(choices)))
@@ -259,11 +258,7 @@ fn shown_on(term: Str, take game: Game) -> List<Row> {
   Stdout.out = []
   Stdin.after(100ms, "\x03")
   _ = run_on_screen(edit game)
-
-  var pane = tui.Pane.new(80, 24, 0)
-  output = copy Stdout.out
-  _ = pane.push(output.cut_bytes("\x1b[?1049l").0)  // That's where it leaves the full screen.
-  screen.rows_of(pane.frame(0))
+  screen.rows_of(screen.read_back(Stdout.out))
 }
 
 fn song_on(term: Str, index: Size) -> List<Row> {

@@ -1,16 +1,12 @@
 // These run whole games, one after another or side by side, on a simulated machine.
 import file_details
 import io
-import extra/tui
 import server/scenarios {
   HostProcess, becomes_true, main_host, read_file, remove_file, start_command, write_file,
 }
 import ./main
-
-const win = "r1,2,rs,,1,1,2,3"
-const down = "\x1b[B"
-const home = "\x1b[H"
-const end = "\x1b[F"
+import ./testing/screen
+import ./testing/typing { almost_win, down, end, home, typed, win }
 
 const save = "/home/me/.looper-save"
 const lock = "/home/me/.looper-save.lock"
@@ -28,22 +24,17 @@ fn set_mode(path: Path, mode: Int) {
   main_host().run_function(() => file_details.chmod(path, mode))
 }
 
-fn screen(game: HostProcess) -> Text {
-  var pane = tui.Pane.new(80, 24, 0)
-  output = game.terminal_output()
-  _ = pane.push(output.bytes.cut_bytes("\x1b[?1049l").0)  // That's where it leaves the full screen.
-  pane.frame(0).text()
-}
+fn shown(game: HostProcess) -> Text { screen.read_back(game.terminal_output()).text() }
 
-// Types the keys, where a comma stands for the right arrow, and waits for the text to show.
+// Types the keys, and waits for the text to show.
 fn press(game: HostProcess, keys: Str, expected: Str) {
-  game.type_text(keys.replace(",", "\x1b[C"))
-  expect becomes_true(2s, () => screen(game).contains(expected))
+  game.type_text(typed(keys))
+  expect becomes_true(2s, () => shown(game).contains(expected))
 }
 
 fn start(arguments: Str, covered: Int = 0) -> HostProcess {
   game = start_command(arguments, has_terminal: true)
-  expect becomes_true(2s, () => screen(game).contains(" {covered} of 12 covered"))
+  expect becomes_true(2s, () => shown(game).contains(" {covered} of 12 covered"))
   game
 }
 
@@ -83,12 +74,12 @@ test "every plan and best that was shown is back after a kill" with scenarios {
     killed.signal(:kill)
 
     game = start("", covered: 1)
-    expect screen(game).contains("★★  1  Soundcheck")
+    expect shown(game).contains("★★  1  Soundcheck")
     press(game, "\r", "Bumper to Bumper  Presses 0, par 4")
     press(game, "q{home}\r", "Bar 8 is missing Sax 3")
     press(game, "wy", "That's the song!")
     press(game, "q{end}\r", "In bar 1 she rests at the keys.")
-    expect screen(game).contains("▸ Loop A")
+    expect shown(game).contains("▸ Loop A")
     press(game, end, "In bar 22 she rests at the keys, and mutes loop B.")
     quit(game, "qq")
   })
@@ -103,7 +94,7 @@ test "edits are forgotten when the game ends" with scenarios {
     game = start("")
     game.type_text("\rz")
     scenarios.wait(1s)
-    expect screen(game).contains("In bar 1 she plays guitar riff 1.")
+    expect shown(game).contains("In bar 1 she plays guitar riff 1.")
     press(game, ",", "In bar 2 she plays guitar riff 2.")
     quit(game, "qq")
   })
@@ -154,8 +145,8 @@ fn game_with_late_folder() -> HostProcess {
   press(game, "\r1", "Not saved: its folder is missing")
   press(game, "qq", "Your latest changes will be lost.")
   game.type_text("\x1b")
-  expect becomes_true(2s, () => not screen(game).contains("Quit?"))
-  expect screen(game).contains("Not saved: its folder is missing")
+  expect becomes_true(2s, () => not shown(game).contains("Quit?"))
+  expect shown(game).contains("Not saved: its folder is missing")
   make_folder("later")
   game
 }
@@ -201,7 +192,7 @@ test "q makes a deleted save again, even if nothing has changed since it was loa
 
     third = start("", covered: 1)
     press(third, "{home}\r", "That's the song!")
-    expect screen(third).contains("Presses 2, best 2") and read_file(save) == won
+    expect shown(third).contains("Presses 2, best 2") and read_file(save) == won
     quit(third, "qq")
   })
 }
@@ -211,9 +202,9 @@ test "q asks while another file is in the save's place, and saves once it's gone
     game = game_with_win()
     write_file(save, "hello")
     press(game, "qq", "Quit?")
-    expect screen(game).contains("Not saved: another file is there")
+    expect shown(game).contains("Not saved: another file is there")
     game.type_text("n")
-    expect becomes_true(2s, () => not screen(game).contains("Quit?")) and read_file(save) == "hello"
+    expect becomes_true(2s, () => not shown(game).contains("Quit?")) and read_file(save) == "hello"
 
     remove_file(save)
     quit(game, "q")
@@ -226,7 +217,7 @@ test "q asks if the save's folder has gone" with scenarios {
     game = game_with_win()
     main_host().run_function(() => io.remove_tree("/home/me"))
     press(game, "qq", "Quit?")
-    expect screen(game).contains("Not saved: its folder is missing")
+    expect shown(game).contains("Not saved: its folder is missing")
     quit(game, "y")
   })
 }
@@ -284,7 +275,7 @@ test "an exact copy of the latest save is the game's own" with scenarios {
     press(game, "\r1", "In bar 1 she plays guitar riff 1.")
     put_back(read_file(save) else panic("nothing was saved"), is_moved)
     press(game, "2", "In bar 1 she plays guitar riff 2.")
-    expect not screen(game).contains("Not saved")
+    expect not shown(game).contains("Not saved")
     quit(game, "qq")
 
     next = start("")
@@ -304,7 +295,7 @@ test "keys keep their timing while calls on the save or its folder hang" with sc
       scenarios.wait(200ms)
     }
 
-    expect screen(game).contains("In bar 1 she plays guitar riff 3.")  // Riff 1 isn't saved yet.
+    expect shown(game).contains("In bar 1 she plays guitar riff 3.")  // Riff 1 isn't saved yet.
     scenarios.set_disk_fault(:ok)
     press(game, "", "In bar 1 she plays drums riff 2.")
     press(game, "q{home}\r", "In bar 1 she plays guitar riff 1.")
@@ -320,7 +311,7 @@ test "a read-only lock file is named, and deleting it mends that" with scenarios
     press(game, "\r2", "Not saved: can't open .lock file")
     remove_file(lock)
     press(game, "3", "In bar 1 she plays guitar riff 3.")
-    expect not screen(game).contains("Not saved")
+    expect not shown(game).contains("Not saved")
     quit(game, "qq")
 
     remove_file(lock)
@@ -340,7 +331,7 @@ test "a link into a missing folder says so, and is saved through once that's mad
     press(game, "\r1", "Not saved: its folder is missing")
     make_folder("/home/me/sync")
     press(game, "2", "In bar 1 she plays guitar riff 2.")
-    expect not screen(game).contains("Not saved")
+    expect not shown(game).contains("Not saved")
     quit(game, "qq")
     expect main_host().run_function(() => file_details.link_target(save)) == "sync/looper"
 
@@ -355,7 +346,7 @@ test "through a kill, a power cut or a bad disk, nothing that was shown as saved
   set_time_limit(120s)
   on_machine(() => {
     game = start("")
-    press(game, "\rr1,2,rs,,1,1,2,r", "Presses 3, par 2")
+    press(game, "\r{almost_win}r", "Presses 3, par 2")
 
     // The keys 3, r and r lead from each of these to the next.
     tallies: List<Text> = ["3, par", "3, best 3", "2, best 2", "3, best 2"]
@@ -364,9 +355,9 @@ test "through a kill, a power cut or a bad disk, nothing that was shown as saved
       () => for key in ["3", "r", "r"] {
         game.type_text(key)
         scenarios.wait(1s)
-        shown = screen(game)
-        if not shown.contains("Not saved") {
-          shown_as_saved = tallies.find_where(tally => shown.contains(tally)) else panic("no tally")
+        text = shown(game)
+        if not text.contains("Not saved") {
+          shown_as_saved = tallies.find_where(tally => text.contains(tally)) else panic("no tally")
         }
       }
     )
@@ -375,7 +366,7 @@ test "through a kill, a power cut or a bad disk, nothing that was shown as saved
     scenarios.power_loss()
     next = start_command("", has_terminal: true)
     press(next, "{home}\r", "Presses")
-    expect tallies[shown_as_saved..].any(tally => screen(next).contains(tally))
+    expect tallies[shown_as_saved..].any(tally => shown(next).contains(tally))
     quit(next, "qq")
   })
 }

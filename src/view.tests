@@ -4,15 +4,9 @@ import ./stage { Move }
 import ./testing/fake_saves { FakeSaves }
 import ./testing/notation { plan_of }
 import ./testing/solutions { solutions }
+import ./testing/typing { almost_win, down, end, home, left, right, typed, up, win }
 
 with Saves = FakeSaves {}
-
-const left = "\x1b[D"
-const right = "\x1b[C"
-const up = "\x1b[A"
-const down = "\x1b[B"
-const home = "\x1b[H"
-const end = "\x1b[F"
 
 fn render(edit session: ui.Session, edit game: Game) -> Text {
   session.render((edit provider) => with ui.View = edit provider { show(edit game) }).text()
@@ -21,7 +15,7 @@ fn render(edit session: ui.Session, edit game: Game) -> Text {
 // Types these keys, and returns the text on the screen. A comma stands for the right arrow,
 // and Esc is always a key of its own, as if there were a pause after it.
 fn press(edit session: ui.Session, edit game: Game, keys: Str) -> Text {
-  session.send_keys(keys.replace(",", right), uses_alt: false)
+  session.send_keys(typed(keys), uses_alt: false)
   render(edit session, edit game)
 }
 
@@ -49,9 +43,9 @@ test "the timeline shows the song, what's heard, the plan and the first departur
 }
 
 test "a plan wins when its last bar is right, and stops winning if that's erased" {
-  expect screen_after(0, "r1,2,rs,,1,1,2").contains("✗ Bar 8 is missing Sax 3.")
-  expect screen_after(0, "r1,2,rs,,1,1,2,3").contains("That's the song!")
-  expect not screen_after(0, "r1,2,rs,,1,1,2,3x").contains("That's the song!")
+  expect screen_after(0, almost_win + left).contains("✗ Bar 8 is missing Sax 3.")
+  expect screen_after(0, win).contains("That's the song!")
+  expect not screen_after(0, "{win}x").contains("That's the song!")
 }
 
 test "presses are counted on both loops, beside the song's par" {
@@ -60,13 +54,12 @@ test "presses are counted on both loops, beside the song's par" {
   expect screen_after(0, "?").contains("The fewest switch presses that can win a song.")
 }
 
-// Each of these wins Soundcheck in two presses.
-const win = "r1,2,rs,,1,1,2,3"
+// This ties with `win`, in two presses.
 const late_win = "1,r2,1,rs,1,1,2,3"
 
 test "a win becomes the best, and only one with fewer presses replaces it" {
   var game = Game.new(), session = ui.Session.new((80, 24))
-  won = press(edit session, edit game, "\rr1,2,rs,,1,1,2,r3")
+  won = press(edit session, edit game, "\r{almost_win}r3")
   expect won.contains("That's the song!") and won.contains("Presses 3, best 3, par 2")
 
   listed = rows(press(edit session, edit game, "q"))
@@ -301,7 +294,7 @@ test "Enter doesn't leave a song that isn't won" {
 }
 
 test "each song keeps its own plan while another is open" {
-  expect screen_after(0, "r1,2\x1b{down}\r3,3q\x1b[A\r") == screen_after(0, "r1,2")
+  expect screen_after(0, "r1,2\x1b{down}\r3,3q{up}\r") == screen_after(0, "r1,2")
 }
 
 // Plans the first song, presses Space, and returns the bar that's shown after each beat.
@@ -321,7 +314,7 @@ fn bars_of_run(plan_keys: Str, beats: Int) -> List<Int> {
 test "Space runs from the top to the first departure, or to the end" {
   expect bars_of_run(",,", 2) == [1, 1]
   expect bars_of_run("1,2,,,", 5) == [1, 2, 3, 3, 3]
-  expect bars_of_run("r1,2,rs,,1,1,2,3", 9) == [1, 2, 3, 4, 5, 6, 7, 8, 8]
+  expect bars_of_run(win, 9) == [1, 2, 3, 4, 5, 6, 7, 8, 8]
 }
 
 test "a run stays on a bar for its full time" {
@@ -392,14 +385,14 @@ test "a plan is cleared only after y" {
 
 test "clearing one song's plan leaves the songs before and after it" {
   var game = Game.new(), session = ui.Session.new((80, 24))
-  _ = press(edit session, edit game, "\r1q{down}\r2q{down}\r3q\x1b[A\rcy")
+  _ = press(edit session, edit game, "\r1q{down}\r2q{down}\r3q{up}\rcy")
   expect game.attempts[..3].map(attempt => attempt.plan[0].hands) == [:play(1), :rest, :play(3)]
 }
 
 test "holding q comes to rest at the question, and the win is still there after staying" {
   Saves.trouble = "the disk is full"
   var game = Game.new(), session = ui.Session.new((80, 24))
-  set_list = press(edit session, edit game, "\rr1,2,rs,,1,1,2,3q")
+  set_list = press(edit session, edit game, "\r{win}q")
   expect set_list.contains("★  1  Soundcheck")
 
   asked = press(edit session, edit game, "q".repeat(each(19, 20)))
@@ -512,7 +505,7 @@ test "the top row is the notice exactly while the window is under 80 by 24" (
 
 test "a song can be won and run through under the notice, and a resize loses nothing" {
   var game = Game.new(), session = ui.Session.new((80, 20))
-  won = press(edit session, edit game, "\rr1,2,rs,,1,1,2,3")
+  won = press(edit session, edit game, "\r{win}")
   expect won.starts_with("Too small") and won.contains("That's the song!")
 
   session.resize((80, 24))

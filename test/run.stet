@@ -4,6 +4,7 @@ import net
 import settings
 import tasks
 import extra/tui
+import /src/testing/typing { down, end, typed }
 
 // Plays the program's output on `screen`, which is a terminal emulator, until that shows `text`.
 fn wait_for(terminal: net.Conn, edit screen: tui.Pane, text: Str) {
@@ -43,9 +44,9 @@ fn win_and_be_killed() {
   var screen = tui.Pane.new(80, 24, 0)
   wait_for(terminal, edit screen, "0 of 12 covered")
 
-  // Win the last song, which is the largest. A comma stands for the right arrow, and v for down.
+  // Win the last song, which is the largest. A v stands for the down arrow.
   keys = "vvvvvvvvvvv\rr1,2,3,rd,1,vr2,vm1,vrb,r1,2,s,r1,vm1,2,2,3,vu3,1,d,m2,vus,3"
-  terminal.add(keys.replace(",", "\x1b[C").replace("v", "\x1b[B").bytes)
+  terminal.add(typed(keys).replace("v", down).bytes)
   wait_for(terminal, edit screen, "That's the song!")
   expect_refusal()
   terminal.add("x".bytes)
@@ -60,13 +61,13 @@ fn main() {
   terminal = Exec.stream(child, :input) else panic("it has no terminal")
   var screen = tui.Pane.new(80, 24, 0)
   wait_for(terminal, edit screen, "1 of 12 covered")
-  terminal.add("\x1b[F\r".bytes)
+  terminal.add("{end}\r".bytes)
   wait_for(terminal, edit screen, "Bar 22 is missing Sax 3")
   terminal.add("wy".bytes)
   wait_for(terminal, edit screen, "That's the song!")
 
   // Erase every bar, and take it all back.
-  terminal.add("x\x1b[C".repeat(22).bytes)
+  terminal.add(typed("x,").repeat(22).bytes)
   wait_for(terminal, edit screen, "Presses 0, best 11")
   terminal.add("z".repeat(22).bytes)
   wait_for(terminal, edit screen, "That's the song!")

@@ -21,6 +21,13 @@ pub fn draw_game(take game: Game, size: (Int, Int)) -> List<Row> {
   }))
 }
 
+// Returns the last screen that the game's output left on a terminal of 80 by 24.
+pub fn read_back(output: [u8]) -> Frame {
+  var pane = tui.Pane.new(80, 24, 0)
+  _ = pane.push(output.cut_bytes("\x1b[?1049l").0)  // That's where it leaves the full screen.
+  pane.frame(0)
+}
+
 pub fn rows_of(frame: Frame) -> List<Row> {
   frame.runs().map(runs => runs.flat_map(run => {
     run.text.char_list().map(symbol => Run { text: "{symbol}", style: run.style })
