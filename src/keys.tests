@@ -1,6 +1,5 @@
 // Presses random keys, and compares the game after each with a plain model of README.md's table.
 import sim
-import extra/term_ui as ui
 import extra/tui { Key, Mods }
 import ./attempt { Attempt }
 import ./game { Dialog, Game }
@@ -12,7 +11,7 @@ import ./stage { Hands, Move, Press }
 import ./testing/attempts { random_attempt, won_attempt }
 import ./testing/fake_saves { FakeSaves }
 import ./testing/model
-import ./view
+import ./testing/player { Player }
 
 with Saves = FakeSaves {}
 
@@ -235,31 +234,27 @@ fn random_game() -> Game {
   game
 }
 
-fn render(edit session: ui.Session, edit game: Game) -> Text {
-  session.render((edit provider) => with ui.View = edit provider { view.show(edit game) }).text()
-}
-
 type Step = press(Key) | wait_a_bar | break_disk | mend_disk
 
 fn check_keys(take game: Game, steps: [Step]) {
   size = each((80, 24), (79, 20))  // The second is too small, which makes no difference to keys.
-  var session = ui.Session.new(size), state = state_of(game)
-  var shown = render(edit session, edit game)
+  var state = state_of(game), player = Player.new(size, game)
+  var shown = player.look()
   for step in steps {
     earlier = state.work()
     match step {
       :press(key) => {
-        session.send_event(:key(key, :plain))
+        player.session.send_event(:key(key, :plain))
         if state.quits_at(key) {
-          _ = render(edit session, edit game)
-          expect session.has_quit()
+          _ = player.look()
+          expect player.session.has_quit()
           return
         }
 
         state.press(key)
       }
       :wait_a_bar => {
-        session.advance(600ms)
+        player.session.advance(600ms)
         state.wait_a_bar()
       }
       :break_disk => Saves.trouble = "the disk failed"
@@ -267,8 +262,8 @@ fn check_keys(take game: Game, steps: [Step]) {
     }
 
     if state.work() != earlier { state.try_to_save() }
-    shown = render(edit session, edit game)
-    expect state_of(game) == state and not session.has_quit()
+    shown = player.look()
+    expect state_of(player.game) == state and not player.session.has_quit()
     if state.is_saved and Saves.kept is some(kept) {
       expect kept.songs.map(song => (song.plan, song.best)) == state.work()
     }
@@ -277,8 +272,8 @@ fn check_keys(take game: Game, steps: [Step]) {
   // The screen shows the game as it stands, and keeps nothing of how it got there, but for how far
   // a set list that doesn't fit has scrolled.
   if size.1 < 24 and not state.is_song_open { return }
-  var fresh = ui.Session.new(size)
-  expect shown == render(edit fresh, edit game)
+  var fresh = Player.new(size, player.game)
+  expect shown == fresh.look()
 }
 
 // The last song is chosen. It's won, and left on a bar that has a move for her hands and her foot.
@@ -306,9 +301,9 @@ test "each key does what the model says, on each screen" {
 test "a key with modifiers does nothing, but for stopping a run if Ctrl isn't among them" {
   set_time_limit(120s)
   Saves.trouble = "the disk failed"
-  var opened = game_in_progress(), session = ui.Session.new((80, 24))
-  session.send_keys(each(openings))
-  _ = render(edit session, edit opened)
+  var player = Player.new(game: game_in_progress())
+  _ = player.press(each(openings))
+  opened = copy player.game
 
   mods = each(Mods.all.filter(held => held is not :plain))
   var expected = state_of(opened)
@@ -316,11 +311,11 @@ test "a key with modifiers does nothing, but for stopping a run if Ctrl isn't am
 
   for key in all_keys() {
     if key == :char('c') and mods is :ctrl { continue }  // That quits, and has its own tests.
-    var game = copy opened
-    _ = render(edit session, edit game)
-    session.send_event(:key(key, mods))
-    _ = render(edit session, edit game)
-    expect state_of(game) == expected and not session.has_quit()
+    player.game = opened
+    _ = player.look()
+    player.session.send_event(:key(key, mods))
+    _ = player.look()
+    expect state_of(player.game) == expected and not player.session.has_quit()
   }
 }
 

@@ -1,29 +1,12 @@
-// A Session runs the view with no terminal.
 import ./set_list { songs }
 import ./stage { Move }
 import ./testing/fake_saves { FakeSaves }
 import ./testing/notation { plan_of }
+import ./testing/player { Player, screen_after }
 import ./testing/solutions { solutions }
-import ./testing/typing { almost_win, down, end, home, left, right, typed, up, win }
+import ./testing/typing { almost_win, down, end, home, left, right, up, win }
 
 with Saves = FakeSaves {}
-
-fn render(edit session: ui.Session, edit game: Game) -> Text {
-  session.render((edit provider) => with ui.View = edit provider { show(edit game) }).text()
-}
-
-// Types these keys, and returns the text on the screen. A comma stands for the right arrow,
-// and Esc is always a key of its own, as if there were a pause after it.
-fn press(edit session: ui.Session, edit game: Game, keys: Str) -> Text {
-  session.send_keys(typed(keys), uses_alt: false)
-  render(edit session, edit game)
-}
-
-// Opens a song in a new game, and types these keys.
-fn screen_after(song_index: Size, keys: Str, size: (Int, Int) = (80, 24)) -> Text {
-  var game = Game.new(), session = ui.Session.new(size)
-  press(edit session, edit game, "{down.repeat(song_index)}\r{keys}")
-}
 
 // Returns the screen's rows with single spaces, and without the bar lines.
 fn rows(screen: Str) -> List<Text> {
@@ -58,36 +41,34 @@ test "presses are counted on both loops, beside the song's par" {
 const late_win = "1,r2,1,rs,1,1,2,3"
 
 test "a win becomes the best, and only one with fewer presses replaces it" {
-  var game = Game.new(), session = ui.Session.new((80, 24))
-  won = press(edit session, edit game, "\r{almost_win}r3")
+  var player = Player.new()
+  won = player.press("\r{almost_win}r3")
   expect won.contains("That's the song!") and won.contains("Presses 3, best 3, par 2")
 
-  listed = rows(press(edit session, edit game, "q"))
+  listed = rows(player.press("q"))
   expect listed.has("★ 1 Soundcheck 8 bars 1 loop Guitar Sax 3/2")
   expect listed.has("12 Headlights 22 bars 2 loops Drums Bass Keys Sax -/11")
 
-  expect press(edit session, edit game, "\rr").contains("Presses 2, best 2, par 2")
-  expect press(edit session, edit game, "r").contains("Presses 3, best 2, par 2")
-  expect rows(press(edit session, edit game, "q"))
-    .has("★★ 1 Soundcheck 8 bars 1 loop Guitar Sax 2/2")
+  expect player.press("\rr").contains("Presses 2, best 2, par 2")
+  expect player.press("r").contains("Presses 3, best 2, par 2")
+  expect rows(player.press("q")).has("★★ 1 Soundcheck 8 bars 1 loop Guitar Sax 2/2")
 }
 
 test "clearing keeps the best, and so does a tie" {
-  var game = Game.new(), session = ui.Session.new((80, 24))
-  expect press(edit session, edit game, "\r{win}cy").contains("Presses 0, best 2, par 2")
-  expect press(edit session, edit game, late_win).contains("That's the song!")
-  expect game.attempts[0].best == plan_of(["12s.1123", "r.r....."])
+  var player = Player.new()
+  expect player.press("\r{win}cy").contains("Presses 0, best 2, par 2")
+  expect player.press(late_win).contains("That's the song!")
+  expect player.game.attempts[0].best == plan_of(["12s.1123", "r.r....."])
 }
 
 test "a song stays covered when its plan stops winning, but Enter needs a win to go on" {
-  var game = Game.new(), session = ui.Session.new((80, 24))
-  spoiled = press(edit session, edit game, "\r{win}x")
-  expect spoiled.contains("Bar 8 is missing Sax 3")
-    and press(edit session, edit game, "\r") == spoiled
-  expect press(edit session, edit game, "q").contains("1 of 12 covered")
+  var player = Player.new()
+  spoiled = player.press("\r{win}x")
+  expect spoiled.contains("Bar 8 is missing Sax 3") and player.press("\r") == spoiled
+  expect player.press("q").contains("1 of 12 covered")
 
   // From the last song, Enter passes over the first.
-  next = press(edit session, edit game, "{end}\r{keys_for(solutions()[11])}\r")
+  next = player.press("{end}\r{keys_for(solutions()[11])}\r")
   expect next.starts_with(" Bumper to Bumper")
 }
 
@@ -146,13 +127,13 @@ test "a key that removes or replaces a move is an edit" {
 }
 
 test "each song remembers its own edits, and z does nothing on the set list" {
-  var game = Game.new(), session = ui.Session.new((80, 24))
-  set_list = press(edit session, edit game, "\r1q{down}\r2q")
-  expect press(edit session, edit game, "z") == set_list
-  expect press(edit session, edit game, "{up}\r").contains("In bar 1 she plays guitar riff 1.")
-  expect press(edit session, edit game, "zz") == screen_after(0, "")
-  expect press(edit session, edit game, "q{down}\r").contains("In bar 1 she plays drums riff 2.")
-  expect press(edit session, edit game, "z") == screen_after(1, "")
+  var player = Player.new()
+  set_list = player.press("\r1q{down}\r2q")
+  expect player.press("z") == set_list
+  expect player.press("{up}\r").contains("In bar 1 she plays guitar riff 1.")
+  expect player.press("zz") == screen_after(0, "")
+  expect player.press("q{down}\r").contains("In bar 1 she plays drums riff 2.")
+  expect player.press("z") == screen_after(1, "")
 }
 
 test "a song forgets its edits at a yes to clearing it or to bringing back its best" {
@@ -163,15 +144,15 @@ test "a song forgets its edits at a yes to clearing it or to bringing back its b
 }
 
 test "z only stops a run, and does nothing in a box or with Alt" {
-  var game = Game.new(), session = ui.Session.new((80, 24))
-  stopped = press(edit session, edit game, "\r{win}x z")
+  var player = Player.new()
+  stopped = player.press("\r{win}x z")
   expect stopped.contains("Space run") and stopped.contains("Bar 8 is missing Sax 3")
-  expect press(edit session, edit game, "{each("h", "?", "c", "w")}z\x1b") == stopped
+  expect player.press("{each("h", "?", "c", "w")}z\x1b") == stopped
 
-  session.send_keys("\x1bz")
-  expect render(edit session, edit game) == stopped
+  player.session.send_keys("\x1bz")
+  expect player.look() == stopped
 
-  back = press(edit session, edit game, "z")
+  back = player.press("z")
   expect back.contains("In bar 8 she") and back.contains("That's the song!")
 }
 
@@ -187,18 +168,18 @@ test "as many presses of z as edits restore the plan, and each shows the one bar
 ) {
   index = song % songs.size
   keys = "1 2 3 d b g k s r m u x , f {left} {down} {home} {end} q\r cn".split(' ').list()
-  var game = Game.new(), session = ui.Session.new((80, 24)), past = List<List<Move>>()
-  _ = press(edit session, edit game, "{down.repeat(index)}\rr1,2")
+  var player = Player.in_song(index), past = List<List<Move>>()
+  _ = player.press("r1,2")
   for choice in choices.first_items(30) {
-    earlier = game.attempts[index].plan
-    _ = press(edit session, edit game, keys[choice % keys.size])
-    if game.attempts[index].plan != earlier { past.push(earlier) }
+    earlier = player.game.attempts[index].plan
+    _ = player.press(keys[choice % keys.size])
+    if player.game.attempts[index].plan != earlier { past.push(earlier) }
   }
 
   for earlier in reverse past {
-    later = game.attempts[index].plan
-    shown = press(edit session, edit game, "z")
-    expect game.attempts[index].plan == earlier
+    later = player.game.attempts[index].plan
+    shown = player.press("z")
+    expect player.game.attempts[index].plan == earlier
     for bar, move in later {
       expect move == earlier[bar] or shown.contains("In bar {bar + 1} she")
     }
@@ -276,16 +257,16 @@ fn keys_for(plan: [Move]) -> Text {
 
 test "the whole set can be won from the keyboard, and nothing is cut off at 80 by 24" {
   set_time_limit(120s)
-  var game = Game.new(), session = ui.Session.new((80, 24))
-  expect render(edit session, edit game).contains("0 of 12 covered")
+  var player = Player.new()
+  expect player.look().contains("0 of 12 covered")
   for index, plan in solutions() {
-    opened = press(edit session, edit game, "\r")
+    opened = player.press("\r")
     expect opened.contains(songs[index].story) and opened.contains("✗ Bar 1")
-    won = press(edit session, edit game, keys_for(plan))
+    won = player.press(keys_for(plan))
     expect won.contains("That's the song!") and not won.contains("…") and not won.contains("‹")
   }
 
-  finale = press(edit session, edit game, "\r")
+  finale = player.press("\r")
   expect finale.contains("12 of 12 covered") and finale.contains("The band bursts in")
 }
 
@@ -299,15 +280,14 @@ test "each song keeps its own plan while another is open" {
 
 // Plans the first song, presses Space, and returns the bar that's shown after each beat.
 fn bars_of_run(plan_keys: Str, beats: Int) -> List<Int> {
-  var game = Game.new(), session = ui.Session.new((80, 24)), bars = List<Int>()
-  _ = press(edit session, edit game, "\r{plan_keys} ")
+  var player = Player.new(), bars = List<Int>()
+  _ = player.press("\r{plan_keys} ")
   for _ in 0..beats {
-    bars.push(game.attempts[0].bar + 1)
-    session.advance(600ms)
-    _ = render(edit session, edit game)
+    bars.push(player.game.attempts[0].bar + 1)
+    _ = player.wait(600ms)
   }
 
-  expect not game.attempts[0].is_running
+  expect not player.game.attempts[0].is_running
   bars
 }
 
@@ -318,10 +298,9 @@ test "Space runs from the top to the first departure, or to the end" {
 }
 
 test "a run stays on a bar for its full time" {
-  var game = Game.new(), session = ui.Session.new((80, 24))
-  _ = press(edit session, edit game, "\r1,2 ")
-  session.advance(599ms)
-  expect render(edit session, edit game).contains("In bar 1 she")
+  var player = Player.new()
+  _ = player.press("\r1,2 ")
+  expect player.wait(599ms).contains("In bar 1 she")
 }
 
 test "a key stops a run, and changes nothing" {
@@ -333,10 +312,10 @@ test "Ctrl-Shift-Right doesn't stop a run" {
 }
 
 test "Ctrl-C still quits during a run" {
-  var game = Game.new(), session = ui.Session.new((80, 24))
-  expect press(edit session, edit game, "\r1,2 ").contains("Space stop")
-  _ = press(edit session, edit game, "\x03")
-  expect session.has_quit()
+  var player = Player.new()
+  expect player.press("\r1,2 ").contains("Space stop")
+  _ = player.press("\x03")
+  expect player.session.has_quit()
 }
 
 test "the rules and a hint open, take no planning keys, and close" {
@@ -363,12 +342,12 @@ test "the keys that are listed are the ones that the song can use" {
 
 test "z is offered in every song, and crowds out no other key at 80 by 24" {
   index = each(0..songs.size)
-  var game = Game.new(), session = ui.Session.new((80, 24))
-  won = rows(press(edit session, edit game, "{down.repeat(index)}\r{keys_for(solutions()[index])}"))
+  var player = Player.in_song(index)
+  won = rows(player.press(keys_for(solutions()[index])))
   expect won[22].starts_with("1 2 3 play") and won[22].ends_with("w best h hint")
   expect won[23] == "←→ step Space run f to ✗ x erase z take back c clear ? rules Esc back"
 
-  running = rows(press(edit session, edit game, " "))
+  running = rows(player.press(" "))
   expect running[22] == won[22] and running[23] == won[23].replace("Space run", "Space stop")
 }
 
@@ -384,50 +363,50 @@ test "a plan is cleared only after y" {
 }
 
 test "clearing one song's plan leaves the songs before and after it" {
-  var game = Game.new(), session = ui.Session.new((80, 24))
-  _ = press(edit session, edit game, "\r1q{down}\r2q{down}\r3q{up}\rcy")
-  expect game.attempts[..3].map(attempt => attempt.plan[0].hands) == [:play(1), :rest, :play(3)]
+  var player = Player.new()
+  _ = player.press("\r1q{down}\r2q{down}\r3q{up}\rcy")
+  expect player.game.attempts[..3].map(attempt => attempt.plan[0].hands)
+    == [:play(1), :rest, :play(3)]
 }
 
 test "holding q comes to rest at the question, and the win is still there after staying" {
   Saves.trouble = "the disk is full"
-  var game = Game.new(), session = ui.Session.new((80, 24))
-  set_list = press(edit session, edit game, "\r{win}q")
+  var player = Player.new()
+  set_list = player.press("\r{win}q")
   expect set_list.contains("★  1  Soundcheck")
 
-  asked = press(edit session, edit game, "q".repeat(each(19, 20)))
+  asked = player.press("q".repeat(each(19, 20)))
   expect asked.contains("╭ Quit? ─") and asked.contains("Your latest changes will be lost.")
   expect asked.contains("y quit  Esc stay")
-  expect press(edit session, edit game, each("\r", "n", "\x1b")) == set_list
-  expect not session.has_quit()
+  expect player.press(each("\r", "n", "\x1b")) == set_list
+  expect not player.session.has_quit()
 
-  _ = press(edit session, edit game, "qy")
-  expect session.has_quit()
+  _ = player.press("qy")
+  expect player.session.has_quit()
 }
 
 test "one unsaved press in another song's last bar is worth asking about, and only a plain y answers" {
   Saves.trouble = "the disk is full"
-  var game = Game.new(), session = ui.Session.new((80, 24))
-  _ = press(edit session, edit game, "{end}\r{end}mq{home}q")
-  session.send_keys("\x1by\x19")  // Alt-y and Ctrl-Y
-  expect render(edit session, edit game).contains("Quit?") and not session.has_quit()
-  expect game.chosen == 0
+  var player = Player.new()
+  _ = player.press("{end}\r{end}mq{home}q")
+  player.session.send_keys("\x1by\x19")  // Alt-y and Ctrl-Y
+  expect player.look().contains("Quit?") and not player.session.has_quit()
+  expect player.game.chosen == 0
 
-  reopened = press(edit session, edit game, "n{end}\r")
+  reopened = player.press("n{end}\r")
   expect reopened.contains("In bar 22 she") and reopened.contains("mutes loop A")
 }
 
 test "q quits at once if nothing has changed, or every change is saved" {
-  var game = Game.new(), session = ui.Session.new((80, 24))
-  _ = press(edit session, edit game, each("q", "\r11qq", "\r1cyqq", "\r,mxqq", "\r{win}qq"))
-  expect session.has_quit()
+  var player = Player.new()
+  _ = player.press(each("q", "\r11qq", "\r1cyqq", "\r,mxqq", "\r{win}qq"))
+  expect player.session.has_quit()
 }
 
 test "a departure with many faults wraps, and the pedal makes room for it" {
-  var game = Game.new(), session = ui.Session.new((40, 24))
-  screen = press(edit session, edit game, "{down.repeat(11)}\rr1,2,3,rd,r1,1,1")
-  expect rows(screen).join(" ").contains("✗ Bar 6 is missing Drums 2, and shouldn't have Drums 1.")
-  expect screen.lines()[21].starts_with("╰") and screen.contains("1 2 3 play")
+  shown = screen_after(11, "r1,2,3,rd,r1,1,1", size: (40, 24))
+  expect rows(shown).join(" ").contains("✗ Bar 6 is missing Drums 2, and shouldn't have Drums 1.")
+  expect shown.lines()[21].starts_with("╰") and shown.contains("1 2 3 play")
 }
 
 type Columns = Int where 1 <= it <= 140
@@ -440,13 +419,11 @@ test "any keys at any size leave a game that draws" (
   song: u8,
   choices: List<u8>,
 ) {
-  var game = Game.new(), session = ui.Session.new((columns, lines))
-  _ = press(edit session, edit game, "{down.repeat(song % songs.size)}\r")
+  var player = Player.in_song(song % songs.size, (columns, lines))
   for choice in choices.first_items(40) {
-    events = session.active_events()
-    session.send_event(events[choice % events.size])
-    session.advance(300ms)
-    _ = render(edit session, edit game)
+    events = player.session.active_events()
+    player.session.send_event(events[choice % events.size])
+    _ = player.wait(300ms)
   }
 }
 
@@ -475,19 +452,19 @@ const openings: List<Text> = ["", "?", "\r1qq", "\r", "\r1,2 ", "\r?", "\rh", "\
 // Starts at the first size, and is resized to each of the others.
 fn check_notice(opening: Str, sizes: [(Int, Int)]) {
   Saves.trouble = "the disk is full"  // Otherwise "Quit?" wouldn't open.
-  var game = Game.new(), session = ui.Session.new(sizes[0])
-  _ = press(edit session, edit game, opening)
-  opened = copy game
+  var player = Player.new(sizes[0])
+  _ = player.press(opening)
+  opened = copy player.game
   for (columns, lines) in sizes {
-    session.resize((columns, lines))
-    shown = render(edit session, edit game)
+    player.session.resize((columns, lines))
+    shown = player.look()
     if columns >= 80 and lines >= 24 {
       expect not shown.contains("Too small")
     } else {
       expect shown.lines()[0] == "Too small: needs 80 by 24".first_bytes(columns).trim_end()
     }
 
-    expect game == opened
+    expect player.game == opened
   }
 }
 
@@ -504,33 +481,32 @@ test "the top row is the notice exactly while the window is under 80 by 24" (
 }
 
 test "a song can be won and run through under the notice, and a resize loses nothing" {
-  var game = Game.new(), session = ui.Session.new((80, 20))
-  won = press(edit session, edit game, "\r{win}")
+  var player = Player.new((80, 20))
+  won = player.press("\r{win}")
   expect won.starts_with("Too small") and won.contains("That's the song!")
 
-  session.resize((80, 24))
-  resized = render(edit session, edit game)
+  player.session.resize((80, 24))
+  resized = player.look()
   expect resized.lines()[0] == " Soundcheck  Presses 2, best 2, par 2"
   expect resized.contains("In bar 8 she") and resized.contains("That's the song!")
 
   // The run keeps its beat as the notice comes and goes.
-  _ = press(edit session, edit game, " ")
+  _ = player.press(" ")
   for bar in 2..=8 {
-    session.advance(300ms)
-    session.resize((80, if bar % 2 == 0 { 20 } else { 24 }))
-    expect render(edit session, edit game).contains("In bar {bar - 1} she")
-    session.advance(300ms)
-    expect render(edit session, edit game).contains("In bar {bar} she")
+    player.session.advance(300ms)
+    player.session.resize((80, if bar % 2 == 0 { 20 } else { 24 }))
+    expect player.look().contains("In bar {bar - 1} she")
+    expect player.wait(300ms).contains("In bar {bar} she")
   }
 
-  expect render(edit session, edit game) == won
+  expect player.look() == won
 }
 
 // Otherwise a plan could be seen, and then lost, with no warning.
 test "no box or notice hides that the game isn't saved" (columns: Columns, lines: Rows) {
   Saves.trouble = "the disk is full"
-  var game = Game.new(), session = ui.Session.new((columns, lines))
-  shown = press(edit session, edit game, "\r3xq{each(openings)}").lines()
+  var player = Player.new((columns, lines))
+  shown = player.press("\r3xq{each(openings)}").lines()
   warning = "Not saved: the disk is full"
   if columns >= 80 and lines >= 24 {
     expect shown[0].ends_with(warning)
@@ -544,12 +520,12 @@ test "the longest reason fits beside each song's title and presses, until a save
   song = songs[index]
   reason = each("its folder is missing", "can't open .lock file")
   Saves.trouble = reason
-  var game = Game.new(), session = ui.Session.new((80, 24))
-  keys = "{down.repeat(index)}\r{keys_for(solutions()[index])}cy{"m,".repeat(song.bars.size)}"
+  var player = Player.in_song(index)
+  keys = "{keys_for(solutions()[index])}cy{"m,".repeat(song.bars.size)}"
   heading = "{song.title} Presses {song.bars.size}, best {song.par}, par {song.par}"
-  expect rows(press(edit session, edit game, keys))[0] == "{heading} Not saved: {reason}"
+  expect rows(player.press(keys))[0] == "{heading} Not saved: {reason}"
 
   Saves.trouble = none
-  expect press(edit session, edit game, left).contains("Not saved")
-  expect rows(press(edit session, edit game, "1"))[0] == heading
+  expect player.press(left).contains("Not saved")
+  expect rows(player.press("1"))[0] == heading
 }

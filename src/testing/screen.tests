@@ -1,11 +1,10 @@
 // Draws a plan, and reads the screen back with its colors.
-import extra/term_ui as ui
 import extra/tui { Color, Frame, Run }
 import ../attempt { Attempt }
 import ../game { Game }
 import ../progress { Saves }
-import ../view
 import ./fake_saves { FakeSaves }
+import ./player { Player }
 
 // A row of the screen, with a Run for each column. Everything that the game draws is one wide.
 pub type Row = List<Run>
@@ -15,10 +14,8 @@ pub fn draw(attempt: Attempt, size: (Int, Int)) -> List<Row> {
 }
 
 pub fn draw_game(take game: Game, size: (Int, Int)) -> List<Row> {
-  var session = ui.Session.new(size)
-  rows_of(session.render((edit provider) => with ui.View = edit provider, Saves = FakeSaves {} {
-    view.show(edit game)
-  }))
+  var player = Player.new(size, game)
+  with Saves = FakeSaves {} { rows_of(player.frame()) }
 }
 
 // Returns the last screen that the game's output left on a terminal of 80 by 24.
