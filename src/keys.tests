@@ -9,6 +9,7 @@ import ./progress { Saves }
 import ./set_list { songs }
 import ./stage { Hands, Move, Press }
 import ./testing/attempts { random_attempt, won_attempt }
+import ./testing/every_screen { Screen }
 import ./testing/fake_saves { FakeSaves }
 import ./testing/model
 import ./testing/player { Player }
@@ -284,15 +285,13 @@ fn game_in_progress() -> Game {
   game
 }
 
-// The keys that lead from there to each screen, if saving fails.
-const openings: List<Text> = [
-  "", "?", "\rxq", "\rxqq", "\r", "\r ", "\rh", "\rc", "\r?", "\rx", "\rxw",
-]
+// Leads from there to each screen, both with the song won and with a bar erased and not saved.
+fn each_opening() -> Text { "{each("", "\rxq")}{each(Screen.all).keys}" }
 
 test "each key does what the model says, on each screen" {
   set_time_limit(120s)
-  opening = each(openings)
-  typed = opening.char_list()
+  typed = each_opening()
+    .char_list()
     .map(symbol => Step.press(if symbol == '\r' { :enter } else { :char(symbol) }))
   last: List<Step> = [each(:break_disk, :mend_disk), :press(each(all_keys())), :wait_a_bar]
   check_keys(game_in_progress(), [Step.break_disk] + typed + last)
@@ -302,7 +301,7 @@ test "a key with modifiers does nothing, but for stopping a run if Ctrl isn't am
   set_time_limit(120s)
   Saves.trouble = "the disk failed"
   var player = Player.new(game: game_in_progress())
-  _ = player.press(each(openings))
+  _ = player.press(each_opening())
   opened = copy player.game
 
   mods = each(Mods.all.filter(held => held is not :plain))

@@ -5,12 +5,12 @@ import sockets { FakeSignals }
 import system { FakeDisk, FakeEnv, FakeLog, FakeStdin, FakeStdout }
 import unix { FakeTerminal }
 import extra/tui { Color }
-import ./game { Dialog }
 import ./look
 import ./music { Instrument, Part }
 import ./set_list { songs }
 import ./stage { Hands }
 import ./testing/attempts { random_attempt, won_attempt }
+import ./testing/every_screen { Screen, win_and_leave }
 import ./testing/fake_saves { FakeSaves }
 import ./testing/screen { Row }
 import ./testing/typing { down, left, right, typed, win }
@@ -55,18 +55,20 @@ test "Esc and a quick second key are two keys" {
   expect main() == 0
 }
 
-// The keys that lead to each screen. All but the first leave a plan to lose.
-const openings: List<Text> = ["", "\r1", "\r1 ", "\r1?", "\r1h", "\r1c", "\r1q", "\r1qq"]
+// Stays on a new game's set list, or leads to each screen with a plan to lose.
+fn each_opening() -> Text {
+  if each(true, false) { "" } else { typed("{win_and_leave}{each(Screen.all).keys}") }
+}
 
 test "Ctrl-C ends the game on every screen, and isn't a success" {
   run_as_written()
-  Stdin.after(1s, "{each(openings)}\x03")
+  Stdin.after(1s, "{each_opening()}\x03")
   expect main() == 130
 }
 
 test "the terminal is put back after SIGTERM, on every screen" {
   run_as_written()  // If the signal were lost, the program would rightly keep running.
-  Stdin.after(500ms, each(openings))
+  Stdin.after(500ms, each_opening())
   Signals.after(1s, :term)
   _ = main()
   expect Terminal.mode is :normal and Signals.exit_signal == :term
@@ -95,19 +97,6 @@ test "Alt-q in a song doesn't quit" {
   expect main() == 130
 }
 
-// Whether a song is open, whether it's being run through, and the box that's over it.
-const screens: List<(Bool, Bool, Dialog?)> = [
-  (false, false, none),
-  (false, false, :rules),
-  (false, false, :quit),
-  (true, false, none),
-  (true, true, none),
-  (true, false, :rules),
-  (true, false, :hint),
-  (true, false, :clear),
-  (true, false, :bring_back),
-]
-
 // The game has no use for Alt, so whichever key it's held with, the most that it does is stop a
 // run.
 test "a key with Alt is one keystroke, which changes nothing on any screen" {
@@ -115,11 +104,10 @@ test "a key with Alt is one keystroke, which changes nothing on any screen" {
   run_as_written()
   var game = Game.new()
   (game.attempts[11], game.chosen) = (won_attempt(11), 11)
-  (is_song_open, is_running, dialog) = each(screens)
-  (game.is_song_open, game.dialog) = (is_song_open, dialog)
   game.attempts[11].step_to(0)
-  expected = copy game
-  if is_running { game.attempts[11].start_run() }
+  each(Screen.all).open_in(edit game)
+  var expected = copy game
+  expected.attempts[11].stop_run()
 
   // These are Enter, Backspace and all that can be typed.
   keys = [u8('\r'), 127] + List.filled_by(95, index => u8(32 + index))
@@ -313,10 +301,10 @@ test "in 16 colors as in 256, every mark shows, and no instrument looks like ano
 ) {
   set_time_limit(120s)
   run_as_written()
-  (is_song_open, is_running, dialog) = each(screens)
-  var game = Game { ..Game.new(), chosen: Sim.below(songs.size), is_song_open, dialog }
+  opened = each(Screen.all)
+  var game = Game { ..Game.new(), chosen: Sim.below(songs.size) }
   game.attempts[game.chosen] = random_attempt(game.chosen)
-  if is_running { game.attempts[game.chosen].start_run() }
+  opened.open_in(edit game)
 
   in_256 = shown_on("xterm-256color", game).flat_map(row => row)
   in_16 = shown_on(sim.one_of(["xterm", "linux", "screen"]), game).flat_map(row => row)

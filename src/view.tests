@@ -1,5 +1,6 @@
 import ./set_list { songs }
 import ./stage { Move }
+import ./testing/every_screen { Screen, win_and_leave }
 import ./testing/fake_saves { FakeSaves }
 import ./testing/notation { plan_of }
 import ./testing/player { Player, screen_after }
@@ -446,14 +447,12 @@ test "a window that has no room for the last song's layers says that it's too sm
   expect shown.lines()[0] == "Too small: needs 80 by 24"
 }
 
-// The keys that lead to each screen, and to each box over it.
-const openings: List<Text> = ["", "?", "\r1qq", "\r", "\r1,2 ", "\r?", "\rh", "\rc", "\r{win}w"]
-
-// Starts at the first size, and is resized to each of the others.
-fn check_notice(opening: Str, sizes: [(Int, Int)]) {
+// On each screen, with and without a change that isn't saved, starts at the first size and is
+// resized to each of the others.
+fn check_notice(sizes: [(Int, Int)]) {
   Saves.trouble = "the disk is full"  // Otherwise "Quit?" wouldn't open.
   var player = Player.new(sizes[0])
-  _ = player.press(opening)
+  _ = player.press("{each("", win_and_leave)}{each(Screen.all).keys}")
   opened = copy player.game
   for (columns, lines) in sizes {
     player.session.resize((columns, lines))
@@ -469,7 +468,7 @@ fn check_notice(opening: Str, sizes: [(Int, Int)]) {
 }
 
 test "one row or one column too few brings the notice, on every screen" {
-  check_notice(each(openings), [(80, 23), (80, 24), (79, 24), (80, 24), (25, 2), (24, 1), (1, 1)])
+  check_notice([(80, 23), (80, 24), (79, 24), (80, 24), (25, 2), (24, 1), (1, 1)])
 }
 
 test "the top row is the notice exactly while the window is under 80 by 24" (
@@ -477,7 +476,7 @@ test "the top row is the notice exactly while the window is under 80 by 24" (
   second: (Columns, Rows),
 ) {
   set_time_limit(120s)
-  check_notice(each(openings), [first, second, first])
+  check_notice([first, second, first])
 }
 
 test "a song can be won and run through under the notice, and a resize loses nothing" {
@@ -506,7 +505,7 @@ test "a song can be won and run through under the notice, and a resize loses not
 test "no box or notice hides that the game isn't saved" (columns: Columns, lines: Rows) {
   Saves.trouble = "the disk is full"
   var player = Player.new((columns, lines))
-  shown = player.press("\r3xq{each(openings)}").lines()
+  shown = player.press("{each("\r3xq", win_and_leave)}{each(Screen.all).keys}").lines()
   warning = "Not saved: the disk is full"
   if columns >= 80 and lines >= 24 {
     expect shown[0].ends_with(warning)
