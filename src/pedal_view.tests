@@ -1,26 +1,32 @@
-// These read each loop's panel from the screen, and compare it with what the model says.
+// Reads each loop's panel from the screen, and compares it with the model and with examples.
 import extra/tui
 import ./attempt { Attempt }
+import ./progress { Saves }
 import ./set_list { songs }
 import ./testing/attempts { attempt_at, random_attempt }
+import ./testing/fake_saves { FakeSaves }
 import ./testing/model { Take, Tape }
 import ./testing/notation { plan_of }
-import ./testing/screen { Cell, Row }
+import ./testing/player { screen_after }
+import ./testing/screen { Cell, Row, plain_rows }
+import ./testing/typing { end, left }
+
+with Saves = FakeSaves {}
 
 data Panel { title: Text, border: tui.Color, room: Int, inside: List<Row> }
 
 fn panels_of(rows: [Row]) -> List<Panel> {
   (top, bottom) = (screen.find_row(rows, "╭"), screen.find_row(rows, "╰"))
-  var panels = List<Panel>(), left = 0
+  var panels = List<Panel>(), start = 0
   for column, corner in rows[top] {
-    if corner.text == "╭" { left = column }
+    if corner.text == "╭" { start = column }
     if corner.text != "╮" { continue }
     panels.push(Panel {
-      title: screen.text_of(rows[top][left + 1..column]).replace("─", "").trim(),
+      title: screen.text_of(rows[top][start + 1..column]).replace("─", "").trim(),
       border: corner.style.color,
       room: bottom - top - 1,
       inside: rows[top + 1..bottom]
-        .map(row => copy row[left + 1..column])
+        .map(row => copy row[start + 1..column])
         .filter(row => not screen.text_of(row).is_blank()),
     })
   }
@@ -110,4 +116,43 @@ test "the panels agree with the model in each bar of a plan with the most layers
   var attempt = attempt_at(11, plan_of(["123d123b123s123k123d12", "rrrrrrrrrrrrrrrrrrrrrm"]))
   attempt.step_to(each(0..22))
   check_pedal(attempt, (80, each(24, 40)))
+}
+
+// Returns the rows of the loops' panels, without their borders.
+fn pedal_rows(shown: Str) -> List<Text> {
+  inside = shown.lines().filter(line => line.starts_with("│")).join("\n")
+  plain_rows(inside.replace("│", " ")).filter(row => not row.is_empty())
+}
+
+test "stepping shows each loop's layers and position, as they are in that bar" {
+  keys = "r1,2,rb,,r1,2,r"
+  expect screen_after(1, keys).contains("Loop A: playing, 1 of 2")
+  expect pedal_rows(screen_after(1, keys)) == ["▼1 2", "Layer 2 b1 b2", "Layer 1 d1 d2"]
+  expect pedal_rows(screen_after(1, "{keys},")) == ["1 ▼2", "Layer 2 b1 b2", "Layer 1 d1 d2"]
+
+  earlier = screen_after(1, keys + left.repeat(2))
+  expect earlier.contains("Loop A: layering, 1 of 2")
+  expect pedal_rows(earlier) == ["▼1 2", "Layer 2 b1 ·", "Layer 1 d1 d2"]
+  expect screen_after(1, "{keys},m").contains("Loop A: playing, MUTED, 2 of 2")
+}
+
+test "layers that don't fit share a row, so nothing that's recorded is hidden" {
+  expect pedal_rows(screen_after(11, "r1,r,r2,r,r3,rd,r1"))
+    == ["▼1 Nothing is recorded.", "Layer 4 d1", "Layer 3 k3", "1 to 2 k1k2"]
+}
+
+test "a taller screen gives more layers a row of their own" {
+  shown = pedal_rows(screen_after(11, "r1,r,r2,r,r3,rd,r1", size: (80, 30)))
+  expect shown[1..] == ["Layer 4 d1", "Layer 3 k3", "Layer 2 k2", "Layer 1 k1"]
+}
+
+test "a long loop scrolls to keep its position in view" {
+  expect pedal_rows(screen_after(11, "r{end}"))[0] == "‹ 17 18 19 20 21 ▼22 Nothing is recorded."
+}
+
+test "the fullest loop that a song allows is drawn at any size" {
+  // One bar long, with a layer left open while she plays every riff of every instrument.
+  keys = "r1,r,r2,3,d,1,2,3,b,1,2,3,s,1,2,3,k,1"
+  expect screen_after(11, keys).contains("k2k3d1d2d3b1b2b3s1s2s3k1")
+  _ = screen_after(11, keys, size: (each(1, 12, 30, 200), each(1, 10, 60)))
 }

@@ -1,10 +1,16 @@
-// These read each cell of the timeline from the screen, and compare it with what the model says.
+// Reads the timeline from the screen, and compares it with what the model says and with examples.
+import ./progress { Saves }
 import ./set_list { songs }
 import ./stage { Move }
 import ./testing/attempts { attempt_at, random_attempt }
+import ./testing/fake_saves { FakeSaves }
 import ./testing/model { Tape }
 import ./testing/notation { plan_of }
-import ./testing/screen { Cell, Row }
+import ./testing/player { screen_after }
+import ./testing/screen { Cell, Row, plain_rows }
+import ./testing/typing { end, left }
+
+with Saves = FakeSaves {}
 
 fn riffs_in(sound: Sound, instrument: Instrument) -> Text {
   [1, 2, 3].filter(riff => sound.has(Part { instrument, riff })).map(riff => "{riff}").join("")
@@ -154,4 +160,20 @@ test "each loop's row shows that loop" {
     "REC ────END ────├───────├───────├───────MUTE╌╌╌╌├╌╌╌╌╌╌╌├╌╌╌╌╌╌╌",
     " ·   ·   ·  REC ────────END ────────├───────────├───────────├───",
   ]
+}
+
+test "the timeline shows the song, what's heard, the plan and the first departure" {
+  expect plain_rows(screen_after(0, "r1,2,rs,,2"))[3..10] == [
+    "Bar 1 2 3 4 ✗5 6 7 8",
+    "g Guitar 1 2 1 2 1 2 1 2",
+    "heard ━━━1━━━━━━2━━━━━━1━━━━━━2━━━━━━1━━━━━━2━━━━━━1━━━━━━2━━━",
+    "s Sax 1 1 2 3",
+    "heard 2 ? ? ?",
+    "Hands 1 2 ↑Sax · 2 · · ·",
+    "▸ Loop A RECORD ─────── CLOSE ───────├─────────────├─────────────",
+  ]
+}
+
+test "a narrow screen scrolls to keep the current bar in view" {
+  expect plain_rows(screen_after(11, "{end}{left}", size: (30, 24))).has("Bar ‹17 18 19 20 21 22")
 }

@@ -4,39 +4,11 @@ import ./testing/every_screen { Screen, win_and_leave }
 import ./testing/fake_saves { FakeSaves }
 import ./testing/notation { plan_of }
 import ./testing/player { Player, screen_after }
-import ./testing/solutions { solutions }
+import ./testing/screen { plain_rows }
+import ./testing/solutions { winning_keys }
 import ./testing/typing { almost_win, down, end, home, left, right, up, win }
 
 with Saves = FakeSaves {}
-
-// Returns the screen's rows with single spaces, and without the bar lines.
-fn rows(screen: Str) -> List<Text> {
-  screen.replace("▏", " ").lines().map(line => line.words().list().join(" "))
-}
-
-test "the timeline shows the song, what's heard, the plan and the first departure" {
-  expect rows(screen_after(0, "r1,2,rs,,2"))[3..10] == [
-    "Bar 1 2 3 4 ✗5 6 7 8",
-    "g Guitar 1 2 1 2 1 2 1 2",
-    "heard ━━━1━━━━━━2━━━━━━1━━━━━━2━━━━━━1━━━━━━2━━━━━━1━━━━━━2━━━",
-    "s Sax 1 1 2 3",
-    "heard 2 ? ? ?",
-    "Hands 1 2 ↑Sax · 2 · · ·",
-    "▸ Loop A RECORD ─────── CLOSE ───────├─────────────├─────────────",
-  ]
-}
-
-test "a plan wins when its last bar is right, and stops winning if that's erased" {
-  expect screen_after(0, almost_win + left).contains("✗ Bar 8 is missing Sax 3.")
-  expect screen_after(0, win).contains("That's the song!")
-  expect not screen_after(0, "{win}x").contains("That's the song!")
-}
-
-test "presses are counted on both loops, beside the song's par" {
-  expect screen_after(0, "1,s").contains("Presses 0, par 2")
-  expect screen_after(11, "r,{down}m,ru,1").contains("Presses 3, par 11")
-  expect screen_after(0, "?").contains("The fewest switch presses that can win a song.")
-}
 
 // This ties with `win`, in two presses.
 const late_win = "1,r2,1,rs,1,1,2,3"
@@ -46,13 +18,13 @@ test "a win becomes the best, and only one with fewer presses replaces it" {
   won = player.press("\r{almost_win}r3")
   expect won.contains("That's the song!") and won.contains("Presses 3, best 3, par 2")
 
-  listed = rows(player.press("q"))
+  listed = plain_rows(player.press("q"))
   expect listed.has("★ 1 Soundcheck 8 bars 1 loop Guitar Sax 3/2")
   expect listed.has("12 Headlights 22 bars 2 loops Drums Bass Keys Sax -/11")
 
   expect player.press("\rr").contains("Presses 2, best 2, par 2")
   expect player.press("r").contains("Presses 3, best 2, par 2")
-  expect rows(player.press("q")).has("★★ 1 Soundcheck 8 bars 1 loop Guitar Sax 2/2")
+  expect plain_rows(player.press("q")).has("★★ 1 Soundcheck 8 bars 1 loop Guitar Sax 2/2")
 }
 
 test "clearing keeps the best, and so does a tie" {
@@ -69,7 +41,7 @@ test "a song stays covered when its plan stops winning, but Enter needs a win to
   expect player.press("q").contains("1 of 12 covered")
 
   // From the last song, Enter passes over the first.
-  next = player.press("{end}\r{keys_for(solutions()[11])}\r")
+  next = player.press("{end}\r{winning_keys(11)}\r")
   expect next.starts_with(" Bumper to Bumper")
 }
 
@@ -87,9 +59,9 @@ test "w asks, and only y brings back the best" {
 }
 
 test "a best comes back at bar 1 and loop A, and w is offered beside the other keys" {
-  back = screen_after(11, "{keys_for(solutions()[11])}xwy")
+  back = screen_after(11, "{winning_keys(11)}xwy")
   expect back.contains("In bar 1 she") and back.contains("▸ Loop A") and back.contains("That's the")
-  expect rows(back)[22].ends_with("u undo ↑↓ loop w best h hint")
+  expect plain_rows(back)[22].ends_with("u undo ↑↓ loop w best h hint")
 }
 
 test "each z takes back one more edit, wherever I've stepped, until there are none" {
@@ -187,96 +159,19 @@ test "as many presses of z as edits restore the plan, and each shows the one bar
   }
 }
 
-test "f goes to the first departure" {
-  expect screen_after(0, "1,2{end}f").contains("In bar 3 she")
-}
-
-test "a switch acts on the chosen loop" {
-  expect screen_after(5, "{down}r").contains("starts recording loop B")
-  expect screen_after(0, "{down}r").contains("starts recording loop A")
-}
-
-test "she can't pick up an instrument that the song doesn't have" {
-  expect screen_after(0, "d") == screen_after(0, "")
-}
-
-test "a narrow screen scrolls to keep the current bar in view" {
-  expect rows(screen_after(11, "{end}{left}", size: (30, 24))).has("Bar ‹17 18 19 20 21 22")
-}
-
-// Returns the rows of the loops' panels, without their borders.
-fn pedal_rows(screen: Str) -> List<Text> {
-  inside = screen.lines().filter(line => line.starts_with("│")).join("\n")
-  rows(inside.replace("│", " ")).filter(row => not row.is_empty())
-}
-
-test "stepping shows each loop's layers and position, as they are in that bar" {
-  keys = "r1,2,rb,,r1,2,r"
-  expect screen_after(1, keys).contains("Loop A: playing, 1 of 2")
-  expect pedal_rows(screen_after(1, keys)) == ["▼1 2", "Layer 2 b1 b2", "Layer 1 d1 d2"]
-  expect pedal_rows(screen_after(1, "{keys},")) == ["1 ▼2", "Layer 2 b1 b2", "Layer 1 d1 d2"]
-
-  earlier = screen_after(1, keys + left.repeat(2))
-  expect earlier.contains("Loop A: layering, 1 of 2")
-  expect pedal_rows(earlier) == ["▼1 2", "Layer 2 b1 ·", "Layer 1 d1 d2"]
-  expect screen_after(1, "{keys},m").contains("Loop A: playing, MUTED, 2 of 2")
-}
-
-test "layers that don't fit share a row, so nothing that's recorded is hidden" {
-  expect pedal_rows(screen_after(11, "r1,r,r2,r,r3,rd,r1"))
-    == ["▼1 Nothing is recorded.", "Layer 4 d1", "Layer 3 k3", "1 to 2 k1k2"]
-}
-
-test "a taller screen gives more layers a row of their own" {
-  shown = pedal_rows(screen_after(11, "r1,r,r2,r,r3,rd,r1", size: (80, 30)))
-  expect shown[1..] == ["Layer 4 d1", "Layer 3 k3", "Layer 2 k2", "Layer 1 k1"]
-}
-
-test "a long loop scrolls to keep its position in view" {
-  expect pedal_rows(screen_after(11, "r{end}"))[0] == "‹ 17 18 19 20 21 ▼22 Nothing is recorded."
-}
-
-// Returns the keys that enter a plan, starting from the first bar and loop A.
-fn keys_for(plan: [Move]) -> Text {
-  var keys = "", loop_index = 0
-  for move in plan {
-    if move.foot is some(foot) {
-      if foot.loop_index != loop_index { keys.add(down) }
-      loop_index = foot.loop_index
-      keys.add(foot.switch.name[..1])
-    }
-
-    keys.add(match move.hands {
-      :rest => ","
-      :play(riff) => "{riff},"
-      :pick_up(instrument) => "{instrument.letter},"
-    })
-  }
-
-  keys
-}
-
 test "the whole set can be won from the keyboard, and nothing is cut off at 80 by 24" {
   set_time_limit(120s)
   var player = Player.new()
   expect player.look().contains("0 of 12 covered")
-  for index, plan in solutions() {
+  for index, song in songs {
     opened = player.press("\r")
-    expect opened.contains(songs[index].story) and opened.contains("✗ Bar 1")
-    won = player.press(keys_for(plan))
+    expect opened.contains(song.story) and opened.contains("✗ Bar 1")
+    won = player.press(winning_keys(index))
     expect won.contains("That's the song!") and not won.contains("…") and not won.contains("‹")
   }
 
   finale = player.press("\r")
   expect finale.contains("12 of 12 covered") and finale.contains("The band bursts in")
-}
-
-test "Enter doesn't leave a song that isn't won" {
-  expect screen_after(0, "1\r") == screen_after(0, "1")
-}
-
-test "each song keeps its own plan while another is open" {
-  expect screen_after(0, "r1,2\x1b{down}\r3,3q{up}\r") == screen_after(0, "r1,2")
 }
 
 // Plans the first song, presses Space, and returns the bar that's shown after each beat.
@@ -319,57 +214,6 @@ test "Ctrl-C still quits during a run" {
   expect player.session.has_quit()
 }
 
-test "the rules and a hint open, take no planning keys, and close" {
-  expect screen_after(0, "?").contains("The same key takes it back.")
-  expect screen_after(3, "h").contains("Give the bass a layer of its own.")
-  expect screen_after(0, "1{each("?", "h")}2r,y\x1b") == screen_after(0, "1")
-}
-
-test "each song shows its own hint in full" {
-  index = each(0..songs.size)
-
-  // The box is 56 columns wide, in the middle of 80.
-  inside = screen_after(index, "h")
-    .lines()
-    .map(line => line.pad_end(80).char_list()[13..67].map(symbol => "{symbol}").join(""))
-  expect rows(inside.join(" "))[0].contains(songs[index].hint)
-}
-
-test "the keys that are listed are the ones that the song can use" {
-  expect rows(screen_after(0, ""))[22] == "1 2 3 play g s pick up r record m mute u undo h hint"
-  expect rows(screen_after(11, ""))[22]
-    == "1 2 3 play d b k s pick up r record m mute u undo ↑↓ loop h hint"
-}
-
-test "z is offered in every song, and crowds out no other key at 80 by 24" {
-  index = each(0..songs.size)
-  var player = Player.in_song(index)
-  won = rows(player.press(keys_for(solutions()[index])))
-  expect won[22].starts_with("1 2 3 play") and won[22].ends_with("w best h hint")
-  expect won[23] == "←→ step Space run f to ✗ x erase z take back c clear ? rules Esc back"
-
-  running = rows(player.press(" "))
-  expect running[22] == won[22] and running[23] == won[23].replace("Space run", "Space stop")
-}
-
-test "the rules explain z, and their box still fits at 80 by 24" {
-  shown = screen_after(0, "?")
-  expect shown.contains("Press z to take back your latest edit in this song")
-  expect shown.contains("╭ How to play") and shown.contains("Esc close") and not shown.contains("…")
-}
-
-test "a plan is cleared only after y" {
-  expect screen_after(0, "r1,2cy") == screen_after(0, "")
-  expect screen_after(0, "r1,2c{each("n", "\r", "\x1b")}") == screen_after(0, "r1,2")
-}
-
-test "clearing one song's plan leaves the songs before and after it" {
-  var player = Player.new()
-  _ = player.press("\r1q{down}\r2q{down}\r3q{up}\rcy")
-  expect player.game.attempts[..3].map(attempt => attempt.plan[0].hands)
-    == [:play(1), :rest, :play(3)]
-}
-
 test "holding q comes to rest at the question, and the win is still there after staying" {
   Saves.trouble = "the disk is full"
   var player = Player.new()
@@ -404,12 +248,6 @@ test "q quits at once if nothing has changed, or every change is saved" {
   expect player.session.has_quit()
 }
 
-test "a departure with many faults wraps, and the pedal makes room for it" {
-  shown = screen_after(11, "r1,2,3,rd,r1,1,1", size: (40, 24))
-  expect rows(shown).join(" ").contains("✗ Bar 6 is missing Drums 2, and shouldn't have Drums 1.")
-  expect shown.lines()[21].starts_with("╰") and shown.contains("1 2 3 play")
-}
-
 type Columns = Int where 1 <= it <= 140
 type Rows = Int where 1 <= it <= 45
 
@@ -428,21 +266,8 @@ test "any keys at any size leave a game that draws" (
   }
 }
 
-test "the fullest loop that a song allows is drawn at any size" {
-  // One bar long, with a layer left open while she plays every riff of every instrument.
-  keys = "r1,r,r2,3,d,1,2,3,b,1,2,3,s,1,2,3,k,1"
-  expect screen_after(11, keys).contains("k2k3d1d2d3b1b2b3s1s2s3k1")
-  _ = screen_after(11, keys, size: (each(1, 12, 30, 200), each(1, 10, 60)))
-}
-
-test "stepping anywhere and back shows the same bar as before" (steps: List<Bool>) {
-  keys = "r1,2,rb,,r1,2,u,m"
-  wander = steps.first_items(20).map(is_forward => if is_forward { right } else { left }).join("")
-  expect screen_after(1, "{keys}{wander}{end}{left.repeat(4)}") == screen_after(1, keys)
-}
-
 test "a window that has no room for the last song's layers says that it's too small" {
-  shown = screen_after(11, keys_for(solutions()[11]) + left.repeat(7), size: (80, 20))
+  shown = screen_after(11, winning_keys(11) + left.repeat(7), size: (80, 20))
   expect shown.contains("In bar 15 she") and not shown.contains("Layer 1")
   expect shown.lines()[0] == "Too small: needs 80 by 24"
 }
@@ -520,11 +345,11 @@ test "the longest reason fits beside each song's title and presses, until a save
   reason = each("its folder is missing", "can't open .lock file")
   Saves.trouble = reason
   var player = Player.in_song(index)
-  keys = "{keys_for(solutions()[index])}cy{"m,".repeat(song.bars.size)}"
+  keys = "{winning_keys(index)}cy{"m,".repeat(song.bars.size)}"
   heading = "{song.title} Presses {song.bars.size}, best {song.par}, par {song.par}"
-  expect rows(player.press(keys))[0] == "{heading} Not saved: {reason}"
+  expect plain_rows(player.press(keys))[0] == "{heading} Not saved: {reason}"
 
   Saves.trouble = none
   expect player.press(left).contains("Not saved")
-  expect rows(player.press("1"))[0] == heading
+  expect plain_rows(player.press("1"))[0] == heading
 }

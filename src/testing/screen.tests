@@ -33,6 +33,11 @@ pub fn rows_of(frame: Frame) -> List<Row> {
 
 pub fn text_of(columns: [Run]) -> Text { columns.map(column => column.text).join("") }
 
+// Returns the screen's rows with single spaces, and without the bar lines.
+pub fn plain_rows(shown: Str) -> List<Text> {
+  shown.replace("▏", " ").lines().map(line => line.words().list().join(" "))
+}
+
 // Returns the index of the first row that starts with this text.
 pub fn find_row(rows: [Row], start: Str) -> Size {
   rows.find_where(row => text_of(row).starts_with(start)) else panic("no row starts with {start}")

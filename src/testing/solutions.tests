@@ -1,6 +1,7 @@
 // A winning plan for each song on the set list, in order.
-import ./notation { plan_of }
 import ../stage { Move }
+import ./notation { plan_of }
+import ./typing { down }
 
 pub fn solutions() -> List<List<Move>> {
   [
@@ -58,4 +59,24 @@ pub fn solutions() -> List<List<Move>> {
       ".....r.rr..r....u..m..",
     ]),
   ]
+}
+
+// Returns the keys that enter a song's winning plan, starting from the first bar and loop A.
+pub fn winning_keys(song_index: Size) -> Text {
+  var keys = "", loop_index = 0
+  for move in solutions()[song_index] {
+    if move.foot is some(foot) {
+      if foot.loop_index != loop_index { keys.add(down) }
+      loop_index = foot.loop_index
+      keys.add(foot.switch.name[..1])
+    }
+
+    keys.add(match move.hands {
+      :rest => ","
+      :play(riff) => "{riff},"
+      :pick_up(instrument) => "{instrument.letter},"
+    })
+  }
+
+  keys
 }
