@@ -5,6 +5,10 @@ import ../game { Game }
 import ../view
 import ./typing { down, typed }
 
+// A window's size, which may be too small.
+pub type AnyColumns = Int where 1 <= it <= 140
+pub type AnyRows = Int where 1 <= it <= 45
+
 pub data Player { game: Game, session: ui.Session }
 
 pub fn Player.new(size: (Int, Int) = (80, 24), take game: Game = Game.new()) -> Player {
