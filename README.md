@@ -101,7 +101,7 @@ No index, conversion or arithmetic in the game's own code can panic, except for 
 
 These proofs stop at the screen and at the file. Showing "Not saved", and reading and writing the file,
 are only tested. The proofs say what a key can't change, so a game that ignored every key would pass
-them too. They trust the term_ui library and src/keyboard.stet to report the keys that were pressed,
+them too. They trust the term_ui library and src/key_timing.stet to report the keys that were pressed,
 one at a time.
 
 ## What's only tested

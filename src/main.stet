@@ -13,7 +13,7 @@ import terminal
 import extra/term_ui as ui
 import server/mailbox
 import ./game { Game }
-import ./keyboard
+import ./key_timing
 import ./look
 import ./progress { Progress, Saves }
 import ./save_file { SaveFile }
@@ -36,12 +36,12 @@ Options is cli.Cli { save as "--save FILE" }
 const time_to_stop = 5s
 
 // The game has no Alt keys, but has to read them as such, or each would act as Esc and then a key.
-// keyboard.FromBacklog needs leaves_type_ahead.
+// key_timing.FromBacklog needs leaves_type_ahead.
 const options = ui.Options { uses_alt: true, uses_mouse: false, leaves_type_ahead: true }
 
 fn run_view(edit game: Game) -> ui.Ending {
   palette = look.TerminalPalette { support: ScreenIo.palette() }
-  with ScreenIo, keyboard.KeyTimes = keyboard.FromBacklog {} {
+  with ScreenIo, key_timing.KeyTimes = key_timing.FromBacklog {} {
     ui.run(edit game, options, (edit draft, edit provider) => {
       with ui.View = edit provider, look.Palette = palette { view.show(edit draft) }
     })
@@ -49,10 +49,10 @@ fn run_view(edit game: Game) -> ui.Ending {
 }
 
 // Takes over the terminal, runs the view until it ends, and then puts the terminal back.
-fn run_on_screen(edit game: Game) -> ui.Ending {
+pub fn run_on_screen(edit game: Game) -> ui.Ending {
   (ending, received) = terminal.full_screen(time_to_stop, screen => with ScreenIo = screen.io() {
-    with keyboard.Keys = keyboard.Backlog.new() {
-      tasks.cancel_when(() => run_view(edit game), () => keyboard.listen(options.max_paste_bytes))
+    with key_timing.Keys = key_timing.Backlog.new() {
+      tasks.cancel_when(() => run_view(edit game), () => key_timing.listen(options.max_paste_bytes))
     }
   })
 

@@ -2,7 +2,7 @@
 import extra/term_ui as ui
 import extra/tui { Key, Run, Style }
 import ./attempt { Attempt, is_same_or_better }
-import ./keyboard { KeyTimes }
+import ./key_timing { KeyTimes }
 import ./look { ink }
 import ./pedal_view
 import ./performance { Performance }
@@ -127,7 +127,7 @@ fn run_through(edit attempt: Attempt) {
 
   // A key only stops the run, since the bar that it was meant for may have just gone by.
   ui.intercept_keys(event => {
-    if not keyboard.stops_run(event) { return false }
+    if not key_timing.stops_run(event) { return false }
     attempt.stop_run()
     true
   })

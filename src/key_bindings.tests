@@ -1,4 +1,5 @@
-// Presses random keys, and compares the game after each with a plain model of README.md's table.
+// What each key does on each screen. The game is compared with a plain model of README.md's table,
+// which has to stay apart from the game's code.
 import sim
 import extra/tui { Key, Mods }
 import ./attempt { Attempt }
