@@ -47,6 +47,7 @@ Planning:
 
 The set list:
 - Every song is open from the start.
+- Page Up and Page Down move through the list a page at a time. In a song they do nothing.
 - A song with a best is covered, whatever its plan is now. The stars, count, van and ending follow that.
 - Enter on a winning plan opens the next song that isn't covered, or the set list if they all are.
 - The game starts on the set list, at the first song that isn't covered, or song 1 if all are. Each

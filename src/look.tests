@@ -1,4 +1,4 @@
-// The colors, in terminals with 256 and with 16.
+// The colors, in terminals with 256, 16 or none.
 import sim
 import sockets { FakeSignals }
 import system { FakeEnv, FakeStdin, FakeStdout }
@@ -30,11 +30,12 @@ test "each riff of each instrument has a color of its own, which isn't a warning
   expect colors.all(color => colors.count(other => other == color) == 1)
 }
 
-// Runs the game under this TERM, and reads back what an emulator makes of its output.
-fn shown_on(term: Str, take game: Game) -> List<Row> {
+// Runs the game under this TERM, types these keys, and reads back what an emulator makes of its
+// output.
+fn shown_on(term: Str, take game: Game, keys: Str = "") -> List<Row> {
   Env.vars["TERM"] = term
   Stdout.out = []
-  Stdin.after(100ms, "\x03")
+  Stdin.after(100ms, "{keys}\x03")
   _ = run_on_screen(edit game)
   screen.rows_of(screen.read_back(Stdout.out))
 }
@@ -49,6 +50,19 @@ test "in 16 colors, the loops' dots can be seen in the current bar" {
   for row in rows[screen.find_row(rows, " ▸ Loop A")..][..2] {
     dot = row[screen.margin + 1]
     expect dot.text == "·" and dot.style.color != dot.style.background
+  }
+}
+
+test "in 16 colors, the set list names each instrument in its own hue" {
+  run_as_written()
+  rows = shown_on("xterm", Game.new())
+  (title, number) = each(("Drums", 14), ("Bass", 12), ("Guitar", 10), ("Keys", 13), ("Sax", 11))
+  for index in 1..songs.size {
+    row = rows.first_where(each => screen.text_of(each).contains(songs[index].title))
+      else panic("a song isn't listed")
+    colored = row.filter(cell => cell.style.color == :numbered(u8(number)))
+    is_in_song = songs[index].instruments().any(instrument => instrument.title == title)
+    expect screen.text_of(colored).trim() == if is_in_song { title } else { "" }
   }
 }
 
@@ -119,4 +133,27 @@ test "in 16 colors as in 256, every mark shows, and no instrument looks like ano
   }
 
   for (_, color) in meanings { expect meanings.filter(other => other.1 == color) is [_] }
+}
+
+// Returns what's in reverse video in the row that starts with this label, without its padding.
+fn reversed_in(rows: [Row], label: Str) -> Text {
+  blocks = rows[screen.find_row(rows, label)].filter(cell => cell.style.reverse)
+  screen.plain_rows(screen.text_of(blocks)).join("")
+}
+
+test "with NO_COLOR, the text is the same, no cell has a color, and blocks are in reverse video" {
+  run_as_written()
+  in_256 = shown_on("xterm-256color", Game.new(), "\r1")
+  Env.vars["NO_COLOR"] = "1"
+  rows = shown_on("xterm-256color", Game.new(), "\r1")
+  expect rows.size == in_256.size
+  for index, row in rows {
+    // A row that's read back leaves out the blank cells at its end, unless they have a color.
+    expect screen.text_of(row).trim_end() == screen.text_of(in_256[index]).trim_end()
+    expect row.all(cell => cell.style.color is :usual and cell.style.background is :usual)
+  }
+
+  expect reversed_in(rows, " Bar ") == "1" and reversed_in(rows, "   Hands") == "1"
+  expect reversed_in(rows, " g Guitar") == "1 2 1 2 1 2 1 2"
+  expect reversed_in(rows, " s Sax") == "1 1 2 3"
 }

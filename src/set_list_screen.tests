@@ -1,6 +1,10 @@
+import ./progress { Saves }
 import ./testing/attempts { attempt_at }
+import ./testing/fake_saves { FakeSaves }
+import ./testing/player { Player }
 import ./testing/screen
 import ./testing/solutions { solutions }
+import ./testing/typing { page_down, page_up }
 
 // Returns the screen's rows, with single spaces, when these songs are won. The others' plans are
 // right until their last bar.
@@ -50,4 +54,13 @@ test "a song's instruments are listed in their own colors" {
     colored = row.filter(column => column.style.color == look.instrument_color(instrument))
     expect screen.text_of(colored).trim() == instrument.title
   }
+}
+
+test "Page Down and Page Up turn the set list's page, and do nothing in a song"
+    with Saves = FakeSaves {} {
+  var player = Player.new()
+  opened = player.press("{page_down}\r")
+  expect opened.starts_with(" Headlights")
+  expect player.press(page_down) == opened and player.press(page_up) == opened
+  expect player.press("q{page_up}\r").starts_with(" Soundcheck")
 }

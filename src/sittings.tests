@@ -2,7 +2,8 @@
 import file_details
 import io
 import server/scenarios {
-  HostProcess, becomes_true, main_host, read_file, remove_file, start_command, write_file,
+  CommandResult, HostProcess, becomes_true, main_host, read_file, remove_file, run_command,
+  start_command, write_file,
 }
 import ./main
 import ./testing/screen
@@ -44,8 +45,8 @@ fn quit(game: HostProcess, keys: Str) {
 }
 
 fn expect_refusal(file: Str, trouble: Str) {
-  refusal = scenarios.CommandResult { exit_code: 1, stderr: "looper: {file}: {trouble}\n" }
-  expect scenarios.run_command("--save {file}") == refusal
+  refusal = CommandResult { exit_code: 1, stderr: "looper: {file}: {trouble}\n" }
+  expect run_command("--save {file}") == refusal
 }
 
 // Wins Soundcheck with no option, quits, and returns the save.
@@ -62,6 +63,67 @@ test "the save is in the home folder, unless another is given" with scenarios {
     quit(start("--save other"), "q")
     quit(start("", covered: 1), "q")
     expect read_file("other") is none
+  })
+}
+
+test "with no HOME and no --save, it says so at the first change, and q then asks" with scenarios {
+  scenarios.run(main.main, autostart: false, () => {
+    game = start("")
+    expect not shown(game).contains("Not saved")
+    press(game, "\r1", "Not saved: HOME isn't set")
+    press(game, "qq", "Quit?")
+    quit(game, "y")
+    quit(start(""), "q")
+  })
+}
+
+test "--help and a wrong command line make no save and no lock file" with scenarios {
+  on_machine(() => {
+    help = run_command("--help")
+    expect help.exit_code == 0 and help.stdout.contains("--save FILE")
+    expect run_command("--nope")
+      == CommandResult { exit_code: 2, stderr: "looper: unknown option --nope (see --help)\n" }
+    expect run_command("--save").exit_code == 2
+    expect read_file(save) is none and read_file(lock) is none
+  })
+}
+
+// An earlier build of the game wrote this, after `win` and x. Players have such saves, so don't
+// make it again.
+const earlier_save: [u8] = embed "testing/soundcheck.save"
+
+test "a save is written just as an earlier build wrote it" with scenarios {
+  on_machine(() => {
+    quit(start(""), "\r{typed(win)}xqq")
+    expect earlier_save.size == 4072 and scenarios.read_file_bytes(save) == earlier_save
+  })
+}
+
+test "a save that an earlier build wrote opens" with scenarios {
+  on_machine(() => {
+    write_file(save, earlier_save)
+    game = start("", covered: 1)
+    press(game, "{home}\r", "Bar 8 is missing Sax 3")
+    expect shown(game).contains("Presses 2, best 2, par 2")
+    quit(game, "qq")
+  })
+}
+
+test "a paste changes neither the screen nor the save, and only stops a run" with scenarios {
+  paste = "\x1b[200~3xqq\x1b[201~"
+  on_machine(() => {
+    game = start("")
+    press(game, "\r1,2", "In bar 2 she plays guitar riff 2.")
+    (planned, saved) = (shown(game), read_file(save))
+    game.type_text(paste)
+    scenarios.wait(2s)
+    expect shown(game) == planned and read_file(save) == saved and saved is not none
+
+    game.type_text(" {paste}")
+    scenarios.wait(2s)
+    expect shown(game).contains("In bar 1 she plays guitar riff 1.")
+    expect shown(game).contains("Space run") and read_file(save) == saved
+    quit(game, "qq")
   })
 }
 
@@ -126,6 +188,18 @@ test "a file that's cut short, empty or not a save is named, and left as it was"
       expect_refusal("bad", trouble)
       expect read_file("bad") == contents
     }
+  })
+}
+
+test "a huge file or a named pipe is refused at once, and gets no lock file" with scenarios {
+  on_machine(() => {
+    write_file("big", List.filled(2_000_000, u8(0)))
+    main_host().run_function(() => file_details.make_pipe("pipe", 0o600))
+    started = Clock.monotonic()
+    expect_refusal("big", "it can't be read: too large")
+    expect_refusal("pipe", "it can't be read: it's not a file")
+    expect Clock.monotonic() - started < 400ms
+    expect read_file("big.lock") is none and read_file("pipe.lock") is none
   })
 }
 

@@ -6,6 +6,8 @@ pub const up = "\x1b[A"
 pub const down = "\x1b[B"
 pub const home = "\x1b[H"
 pub const end = "\x1b[F"
+pub const page_up = "\x1b[5~"
+pub const page_down = "\x1b[6~"
 
 // Returns what a terminal sends for these keys, in which a comma stands for the right arrow.
 pub fn typed(keys: Str) -> Text { keys.replace(",", right) }
