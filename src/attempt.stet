@@ -2,7 +2,7 @@
 // bar and loop that the keys act on.
 import ./looper { Switch }
 import ./performance { Performance, perform }
-import ./progress { Damage, Plans }
+import ./progress { Damage, SavedSong }
 import ./song { Song }
 import ./stage { Hands, Move, Press, presses }
 
@@ -107,9 +107,9 @@ pub fn Attempt.new(take song: Song) -> Attempt {
 }
 
 // Takes up a saved plan and best, if the player could have made them.
-pub fn Attempt.resume(song: Song, saved: Plans) -> Attempt {
+pub fn Attempt.resume(song: Song, saved: SavedSong) -> Attempt {
   claim if succeeds {
-    result.plans() == saved
+    result.saved() == saved
       and result.bar == 0
       and result.loop_index == 0
       and result.edits.is_empty()
@@ -139,11 +139,13 @@ fn check_moves(song: Song, plan: [Move]) {
   }
 }
 
-pub fn Attempt.plans(self) -> Plans { Plans { title: @song.title, plan: @plan, best: @best } }
+pub fn Attempt.saved(self) -> SavedSong {
+  SavedSong { title: @song.title, plan: @plan, best: @best }
+}
 
 // Whatever the player has done, the checks on a save accept it.
-pub proof fn own_plans_resume(attempt: Attempt) {
-  claim Attempt.resume(attempt.song, attempt.plans()) succeeds
+pub proof fn saved_song_resumes(attempt: Attempt) {
+  claim Attempt.resume(attempt.song, attempt.saved()) succeeds
 }
 
 // Returns it with a blank plan and no edits, at the first bar and loop.
@@ -212,7 +214,7 @@ pub fn Attempt.choose_next_loop(edit self) {
   @loop_index = (@loop_index + 1) % @song.loop_count
 }
 
-// Plans this for her hands in the current bar, or takes it back if it's what was planned.
+// Plans this for her hands in the current bar, or a rest if it's what was planned.
 pub fn Attempt.toggle_hands(edit self, hands: Hands) {
   require if hands is :pick_up(picked) { @song.instruments().has(picked) }
   claim @bar == old @bar and @plan[@bar].foot == (old @plan)[@bar].foot

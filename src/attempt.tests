@@ -26,7 +26,7 @@ test "a second choice for her hands or her foot replaces the first" {
   expect attempt.plan == plan_of(["b..", "...", "r.."])
 }
 
-test "the same choice again takes it back" {
+test "the same choice again removes the move" {
   var attempt = three_bars()
   for _ in 0..2 {
     attempt.toggle_hands(:play(2))

@@ -83,7 +83,7 @@ fn ask_to_clear(edit game: Game) {
   ui.text("This erases every bar of your plan for this song.")
   look.key_row([("y", "erase it"), ("Esc", "keep it")])
   if ui.is_pressed(:char('y')) {
-    game.start_over()
+    game.clear_plan()
     game.dialog = none
   }
 }

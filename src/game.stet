@@ -40,7 +40,7 @@ pub fn Game.progress(self) -> Progress {
     result.songs[index].plan == attempt.plan and result.songs[index].best == attempt.best
   }
 
-  Progress { songs: @attempts.map(attempt => attempt.plans()) }
+  Progress { songs: @attempts.map(attempt => attempt.saved()) }
 }
 
 pub fn Game.save(edit self) {
@@ -53,7 +53,7 @@ pub fn Game.save(edit self) {
 
 pub fn Game.covered_count(self) -> Int { @attempts.count(attempt => attempt.is_covered()) }
 
-pub fn Game.start_over(edit self) {
+pub fn Game.clear_plan(edit self) {
   claim @chosen == old @chosen and @differs_only_at(@chosen, old self)
   claim @attempts[@chosen].is_blank() and @attempts[@chosen].edits.is_empty()
   claim identical(@attempts[@chosen].song, (old @attempts)[@chosen].song)

@@ -2,6 +2,7 @@
 import colors { ColorSupport }
 import extra/term_ui as ui
 import extra/tui { Color, Run, Style }
+import ./looper { Mode }
 import ./music { Instrument, Part }
 
 // How many colors the terminal has. In 16, term_ui rounds each of the game's to the nearest, so
@@ -52,6 +53,13 @@ pub fn instrument_color(instrument: Instrument) -> Color {
 pub fn part_color(part: Part) -> Color {
   if Palette.has_only_16() { return :numbered(hue(part.instrument)) }
   :numbered(shades(part.instrument)[part.riff - 1])
+}
+
+pub table mode_color(mode: Mode) -> Color {
+  :empty     => gray
+  :recording => red
+  :playing   => green
+  :layering  => amber
 }
 
 pub fn ink(color: Color) -> Style { Style { color } }

@@ -4,7 +4,6 @@ import extra/tui { Run, Style }
 import ./look { centered, ink }
 import ./looper { Layer, Loop }
 import ./music { Part }
-import ./timeline { mode_color }
 import ./words { loop_name }
 
 const narrowest_cell = 4
@@ -18,7 +17,7 @@ pub fn show(loops: [Loop], chosen: Size, rows: Size) {
   layer_rows = (rows - frame_rows).clamp(1, most_layer_rows)
   ui.row(height: :fixed(layer_rows + frame_rows), () => {
     for index, state in loops {
-      border = ink(if index == chosen { mode_color(state.mode) } else { look.gray })
+      border = ink(if index == chosen { look.mode_color(state.mode) } else { look.gray })
       ui.panel(title(index, state), width: :fill, border_style: border, () => {
         ui.with_size((columns, _) => contents(state, columns, layer_rows))
       })
@@ -86,7 +85,7 @@ fn contents(state: Loop, columns: Size, room: Size) {
 
     Run {
       text: centered("▼{position + 1}", width),
-      style: Style { color: mode_color(state.mode), bold: true },
+      style: Style { color: look.mode_color(state.mode), bold: true },
     }
   })
 

@@ -2,9 +2,10 @@
 import json { Json }
 import ./stage { Move }
 
-pub data Plans { title: Text, plan: List<Move>, best: List<Move>? }
+// The title only shows that the save is of this song.
+pub data SavedSong { title: Text, plan: List<Move>, best: List<Move>? }
 
-pub data Progress { songs: List<Plans> }
+pub data Progress { songs: List<SavedSong> }
 
 pub Progress is Json { is_saved = true }
 

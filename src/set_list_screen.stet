@@ -49,16 +49,16 @@ fn banner() {
 }
 
 // The van gets nearer with each song that's covered.
-fn highway(won: Size, total: Size) {
-  require won <= total
+fn highway(covered: Size, total: Size) {
+  require covered <= total
 
   stretch = "─ ─ "
   ui.styled_text(
     [
-      Run { text: stretch.repeat(won), style: ink(look.gray) },
+      Run { text: stretch.repeat(covered), style: ink(look.gray) },
       Run { text: " VAN ", style: look.block(look.amber) },
-      Run { text: " " + stretch.repeat(total - won), style: ink(look.gray) },
-      Run { text: "⚑  {won} of {total} covered" },
+      Run { text: " " + stretch.repeat(total - covered), style: ink(look.gray) },
+      Run { text: "⚑  {covered} of {total} covered" },
     ],
     wraps: false,
   )

@@ -1,8 +1,8 @@
 // The song as colored bars, with what the crowd hears under each instrument, and the plan below.
-import extra/tui { Color, Run, Style }
+import extra/tui { Run, Style }
 import ./attempt { Attempt }
 import ./look { block, centered, ink, tile }
-import ./looper { Loop, Mode, Switch }
+import ./looper { Loop, Switch }
 import ./music { Instrument, Part, Sound }
 import ./performance { Performance }
 import ./song { Song }
@@ -115,13 +115,6 @@ fn hands_cell(hands: Hands, stage: Stage, width: Size) -> Run {
   Run { text: centered(text, width), style: ink(look.instrument_color(stage.holding)) }
 }
 
-pub table mode_color(mode: Mode) -> Color {
-  :empty     => look.gray
-  :recording => look.red
-  :playing   => look.green
-  :layering  => look.amber
-}
-
 // A line that's notched wherever the loop starts over, and dashed while it's muted.
 fn loop_cell(state: Loop, width: Size) -> Run {
   line = if state.is_muted { "╌" } else { "─" }
@@ -131,7 +124,7 @@ fn loop_cell(state: Loop, width: Size) -> Run {
     (if state.position == 0 { "├" } else { line }) + line.repeat(width - 1)
   }
 
-  Run { text, style: ink(if state.is_muted { look.gray } else { mode_color(state.mode) }) }
+  Run { text, style: ink(if state.is_muted { look.gray } else { look.mode_color(state.mode) }) }
 }
 
 // `state` is the loop after the press.

@@ -1,4 +1,5 @@
 // Reads the timeline from the screen, and compares it with what the model says and with examples.
+import extra/tui { Color }
 import ./progress { Saves }
 import ./set_list { songs }
 import ./stage { Move }

@@ -19,11 +19,11 @@ pub fn show(edit game: Game) {
   }
 
   // A plan is cleared only by a plain y, in answer to the question that c asks.
-  claim before Game.start_over {
+  claim before Game.clear_plan {
     last ui.is_pressed(key, mods) returned true and key == :char('y') and mods is :plain
   }
 
-  claim before Game.start_over {
+  claim before Game.clear_plan {
     old game.dialog == :clear or ui.is_pressed(:char('c')) returned true
   }
 
@@ -37,7 +37,7 @@ pub fn show(edit game: Game) {
   }
 
   // Otherwise only its current bar changes, and never during a run.
-  claim if Game.start_over never called and Game.bring_back_best never called {
+  claim if Game.clear_plan never called and Game.bring_back_best never called {
     every index, attempt in game.attempts {
       earlier = (old game.attempts)[index]
       attempt.differs_only_at(attempt.bar, earlier)
@@ -46,7 +46,7 @@ pub fn show(edit game: Game) {
   }
 
   // Any other key, such as an arrow, Enter or Esc, leaves every plan and its edits as they were.
-  claim if Game.start_over never called
+  claim if Game.clear_plan never called
       and Game.bring_back_best never called
       and song_screen.no_planning_key_was_pressed() {
     every index, attempt in game.attempts { attempt.has_same_work((old game.attempts)[index]) }
