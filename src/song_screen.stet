@@ -1,7 +1,9 @@
-// The screen on which one song is planned, and its keys.
+// The screen on which one song is planned, and its keys. Only ?, which works on every screen, is in
+// view.stet.
 import extra/term_ui as ui
 import extra/tui { Key, Run, Style }
 import ./attempt { Attempt, is_same_or_better }
+import ./game { Game }
 import ./key_timing { KeyTimes }
 import ./look { ink }
 import ./pedal_view
@@ -19,7 +21,16 @@ spec fn is_planning_key(key: Key) -> Bool {
     | :delete
 }
 
-pub fn show(edit attempt: Attempt) {
+// Shows the chosen song.
+pub fn show(edit game: Game) {
+  claim game.differs_only_at(old game.chosen, old game)
+  claim is_same_or_better(game.attempts[old game.chosen].best, old game.attempts[game.chosen].best)
+
+  show_attempt(edit game.attempts[game.chosen])
+  leaving_keys(edit game)
+}
+
+fn show_attempt(edit attempt: Attempt) {
   // A key changes only the bar that the player is looking at, and nothing during a run-through.
   claim attempt.differs_only_at(attempt.bar, old attempt)
   claim if old attempt.is_running { attempt.plan == old attempt.plan }
@@ -28,7 +39,7 @@ pub fn show(edit attempt: Attempt) {
   ui.with_size((columns, rows) => draw(attempt, columns, rows))
   if attempt.is_running { return run_through(edit attempt) }
   stepping_keys(edit attempt)
-  if ui.is_pressed(:char('z')) { attempt.take_back() } else { planning_keys(edit attempt) }
+  planning_keys(edit attempt)
 }
 
 // The title and story, the verdict and narration, a pedal that shows three layers, and the keys.
@@ -150,6 +161,10 @@ fn stepping_keys(edit attempt: Attempt) {
 }
 
 fn planning_keys(edit attempt: Attempt) {
+  if ui.is_pressed(:char('z')) { attempt.take_back() } else { editing_keys(edit attempt) }
+}
+
+fn editing_keys(edit attempt: Attempt) {
   claim attempt.bar == old attempt.bar and attempt.differs_only_at(attempt.bar, old attempt)
   claim is_same_or_better(attempt.best, old attempt.best)
 
@@ -167,4 +182,16 @@ fn planning_keys(edit attempt: Attempt) {
   if ui.is_pressed(:char('x')) or ui.is_pressed(:backspace) or ui.is_pressed(:delete) {
     attempt.erase_bar()
   }
+}
+
+// These lead to another song, a box or the set list.
+fn leaving_keys(edit game: Game) {
+  if ui.is_pressed(:enter) and game.attempts[game.chosen].performance().is_win() { game.move_on() }
+  if ui.is_pressed(:char('h')) { game.dialog = :hint }
+  if ui.is_pressed(:char('c')) { game.dialog = :clear }
+  if game.attempts[game.chosen].is_covered() and ui.is_pressed(:char('w')) {
+    game.dialog = :bring_back
+  }
+
+  if ui.is_pressed(:escape) or ui.is_pressed(:char('q')) { game.is_song_open = false }
 }

@@ -78,7 +78,7 @@ pub fn show(edit game: Game) {
   ui.with_size((columns, rows) => {
     earlier = game.progress()
     ui.column(height: :fill, style: look.backdrop, () => {
-      if game.is_song_open { open_song(edit game) } else { set_list_screen.show(edit game) }
+      if game.is_song_open { song_screen.show(edit game) } else { set_list_screen.show(edit game) }
       if ui.is_pressed(:char('?')) { game.dialog = :rules }
       if game.dialog is some(dialog) { dialogs.show(edit game, dialog) }
     })
@@ -116,19 +116,4 @@ fn notices(save_trouble: Text?, columns: Size, rows: Size) {
       }
     )
   })
-}
-
-fn open_song(edit game: Game) {
-  claim game.differs_only_at(old game.chosen, old game)
-  claim is_same_or_better(game.attempts[old game.chosen].best, old game.attempts[game.chosen].best)
-
-  song_screen.show(edit game.attempts[game.chosen])
-  if ui.is_pressed(:enter) and game.attempts[game.chosen].performance().is_win() { game.move_on() }
-  if ui.is_pressed(:char('h')) { game.dialog = :hint }
-  if ui.is_pressed(:char('c')) { game.dialog = :clear }
-  if game.attempts[game.chosen].is_covered() and ui.is_pressed(:char('w')) {
-    game.dialog = :bring_back
-  }
-
-  if ui.is_pressed(:escape) or ui.is_pressed(:char('q')) { game.is_song_open = false }
 }
