@@ -1,60 +1,48 @@
 // Times the keys as they're pressed, so that a slow save doesn't change what they do.
 //
 // term_ui times a key when the view gets to it, which is after any saves that are ahead of it. Two
-// things depend on that time: whether an Esc begins a key with Alt, and how far a run has got.
+// things depend on that time: whether an Esc begins a key with Alt, and how far a run has got. So a
+// key takes this way to the view, which main.run_view sets up:
+//
+// 1. `listen` reads it from the terminal, in a task that no save holds up. It settles what key it
+//    is, and notes the time.
+// 2. It waits in the `Backlog` until the view has dealt with the keys before it.
+// 3. term_ui reads it from `BacklogInput`, which stands in for the terminal.
+// 4. The view deals with it, and can ask `time_since_key` how late that is.
 import screen_io { ScreenIo }
 import tasks
 import extra/tui { Event }
 
-pub port KeyTimes {
-  // How long a run that began at the view's latest key has lasted, by now or until a key stopped
-  // it.
-  head_start() -> Duration
-}
+// A key or a paste, with the bytes that term_ui will read it from.
+pub data TimedKey { event: Event, bytes: List<u8>, time: MonotonicTime }
 
-// This is for a ui.Session, whose keys are never late.
-pub data OnTime {}
-
-pub OnTime is KeyTimes {
-  fn head_start(self) -> Duration { 0s }
-}
-
-default KeyTimes = OnTime {}
-
-pub fn stops_run(event: Event) -> Bool {
-  if event is :key(_, mods) { not mods.has_ctrl } else { event is :paste(_) }
-}
-
-pub data Typed { event: Event, bytes: List<u8>, time: MonotonicTime }
-
-// The keys that the view hasn't got to.
-pub type Backlog {
-  waiting: Deque<Typed> = Deque(),
+pub type KeyQueue {
+  waiting: Deque<TimedKey> = Deque(),
   is_closed: Bool = false,
-  latest_time: MonotonicTime = MonotonicTime.distant_past(),  // of the key that it got to last
+  // When the view's current key was pressed. That's the last one that it was given.
+  pressed_at: MonotonicTime? = none,
 }
 
-pub shared port Keys = Backlog { add, close, clear, next, head_start }
+// The keys that have been pressed, and that the view hasn't got to.
+pub shared port Backlog = KeyQueue { add, close, clear, next, size, peek, current_key_time }
+
+// This one stays empty. It's for a ui.Session, whose keys go straight to the view.
+default Backlog = KeyQueue.new()
 
 const arrived = tasks.Notify.new()
 
-pub fn Backlog.new() -> Backlog { Backlog {} }
-pub fn Backlog.add(edit self, take typed: Typed) { @waiting.push_back(typed) }
-pub fn Backlog.close(edit self) { @is_closed = true }
-pub fn Backlog.clear(edit self) { @waiting = Deque() }
+pub fn KeyQueue.new() -> KeyQueue { KeyQueue {} }
+pub fn KeyQueue.add(edit self, take key: TimedKey) { @waiting.push_back(key) }
+pub fn KeyQueue.close(edit self) { @is_closed = true }
+pub fn KeyQueue.clear(edit self) { @waiting = Deque() }
+pub fn KeyQueue.size(self) -> Size { @waiting.size }
+pub fn KeyQueue.peek(self, index: Size) -> TimedKey? { @waiting.get(index) }
+pub fn KeyQueue.current_key_time(self) -> MonotonicTime? { @pressed_at }
 
-pub fn Backlog.next(edit self) -> ScreenIo.read? {
-  typed = @waiting.pop_front() else return if @is_closed { :closed } else { none }
-  @latest_time = typed.time
-  :bytes(typed.bytes)
-}
-
-pub fn Backlog.head_start(self, now: MonotonicTime) -> Duration {
-  for typed in @waiting {
-    if stops_run(typed.event) { return typed.time - @latest_time }
-  }
-
-  now - @latest_time
+pub fn KeyQueue.next(edit self) -> ScreenIo.read? {
+  key = @waiting.pop_front() else return if @is_closed { :closed } else { none }
+  @pressed_at = key.time
+  :bytes(key.bytes)
 }
 
 // Reads the terminal until this task is canceled. Run it beside the view.
@@ -69,13 +57,13 @@ pub fn listen(max_paste_bytes: Size) {
 
     while parser.next() is some(event) {
       bytes = spell(event, parser.last_bytes()) else continue
-      Keys.add(Typed { event, bytes, time: Clock.monotonic() })
+      Backlog.add(TimedKey { event, bytes, time: Clock.monotonic() })
       arrived.wake_all()
     }
   }
 
   // The view still has to get through the keys that came before the end.
-  Keys.close()
+  Backlog.close()
   arrived.wake_all()
   _ = tasks.sleep(forever)
 }
@@ -96,24 +84,31 @@ fn spell(event: Event, sent: [u8]) -> List<u8>? {
 
 // Gives term_ui what `listen` has read. It needs the option leaves_type_ahead, with which term_ui
 // deals with each key before it asks for the next.
-pub data FromBacklog {}
+pub data BacklogInput {}
 
-pub FromBacklog is ScreenIo {
+pub BacklogInput is ScreenIo {
   forward size, palette, is_full_screen, hold, release, draw, write, wait_for_resize
 
   // term_ui asks for one byte so as not to read past a key. It gets the whole key, or it would draw
   // a frame for each byte.
   fn read(self, _max_bytes: Size) -> ScreenIo.read {
-    if arrived.wait_for_item(() => Keys.next()) is :ok(input) { input } else { :canceled }
+    if arrived.wait_for_item(() => Backlog.next()) is :ok(input) { input } else { :canceled }
   }
 
   // What was typed after Ctrl-Z was meant for the shell.
   fn suspend(self) -> ScreenIo.suspend {
-    Keys.clear()
+    Backlog.clear()
     ScreenIo.suspend()
   }
 }
 
-pub FromBacklog is KeyTimes {
-  fn head_start(self) -> Duration { Keys.head_start(Clock.monotonic()) }
+// Returns the time from the press of the view's current key to that of the first waiting key that
+// `until` accepts, or to now if there's none. A key that didn't come by the Backlog is never late.
+pub fn time_since_key(until: fn(Event) -> Bool) -> Duration {
+  pressed = Backlog.current_key_time() else return 0s
+  for index in 0..Backlog.size() {
+    if Backlog.peek(index) is some(key) and until(key.event) { return key.time - pressed }
+  }
+
+  Clock.monotonic() - pressed
 }

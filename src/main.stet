@@ -36,24 +36,28 @@ Options is cli.Cli { save as "--save FILE" }
 const time_to_stop = 5s
 
 // The game has no Alt keys, but has to read them as such, or each would act as Esc and then a key.
-// key_timing.FromBacklog needs leaves_type_ahead.
+// key_timing.BacklogInput needs leaves_type_ahead.
 const options = ui.Options { uses_alt: true, uses_mouse: false, leaves_type_ahead: true }
 
+// Runs the view, beside the task that listens for its keys.
 fn run_view(edit game: Game) -> ui.Ending {
   palette = look.TerminalPalette { support: ScreenIo.palette() }
-  with ScreenIo, key_timing.KeyTimes = key_timing.FromBacklog {} {
-    ui.run(edit game, options, (edit draft, edit provider) => {
-      with ui.View = edit provider, look.Palette = palette { view.show(edit draft) }
-    })
+  with key_timing.Backlog = key_timing.KeyQueue.new() {
+    tasks.cancel_when(
+      () => with ScreenIo = key_timing.BacklogInput {} {
+        ui.run(edit game, options, (edit draft, edit provider) => {
+          with ui.View = edit provider, look.Palette = palette { view.show(edit draft) }
+        })
+      },
+      () => key_timing.listen(options.max_paste_bytes),
+    )
   }
 }
 
 // Takes over the terminal, runs the view until it ends, and then puts the terminal back.
 pub fn run_on_screen(edit game: Game) -> ui.Ending {
   (ending, received) = terminal.full_screen(time_to_stop, screen => with ScreenIo = screen.io() {
-    with key_timing.Keys = key_timing.Backlog.new() {
-      tasks.cancel_when(() => run_view(edit game), () => key_timing.listen(options.max_paste_bytes))
-    }
+    run_view(edit game)
   })
 
   // If a signal stopped the program, it exits by that signal once main has returned.

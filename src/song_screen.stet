@@ -1,10 +1,10 @@
 // The screen on which one song is planned, and its keys. Only ?, which works on every screen, is in
 // view.stet.
 import extra/term_ui as ui
-import extra/tui { Key, Run, Style }
+import extra/tui { Event, Key, Run, Style }
 import ./attempt { Attempt, is_same_or_better }
 import ./game { Game }
-import ./key_timing { KeyTimes }
+import ./key_timing
 import ./look { ink }
 import ./pedal_view
 import ./performance { Performance }
@@ -118,27 +118,37 @@ fn key_help(attempt: Attempt) {
 
 const bar_time = 600ms
 
-// A run counts from when Space was pressed, even if that key then had to wait for a save.
+// A run has one timer, which term_ui knows by this name. The first call starts it, and so sets the
+// time to the first beat. A later call's period applies only from that beat on.
+fn is_beat_due(period: Duration) -> Bool { ui.every("bar", period) }
+
+// Any key or paste stops a run, unless Ctrl is held. So Ctrl-C still quits.
+fn stops_run(event: Event) -> Bool {
+  if event is :key(_, mods) { not mods.has_ctrl } else { event is :paste(_) }
+}
+
+// A run counts from when Space was pressed, even if that key then had to wait for a save. So it
+// first catches up, to now or to the waiting key that stops it.
 fn start_run(edit attempt: Attempt) {
   claim attempt.has_same_work(old attempt)
 
   attempt.start_run()
-  var until_beat = bar_time - KeyTimes.head_start()
+  var until_beat = bar_time - key_timing.time_since_key(until: stops_run)
   while until_beat <= 0s and attempt.is_running {
     attempt.advance_run()
     until_beat += bar_time
   }
 
-  // The full period only applies after this first beat.
-  if attempt.is_running { _ = ui.every("bar", until_beat) }
+  // This only starts the timer, for what's left of the bar. `run_through` gets its beats.
+  if attempt.is_running { _ = is_beat_due(until_beat) }
 }
 
 fn run_through(edit attempt: Attempt) {
-  if ui.every("bar", bar_time) { attempt.advance_run() }
+  if is_beat_due(bar_time) { attempt.advance_run() }
 
   // A key only stops the run, since the bar that it was meant for may have just gone by.
   ui.intercept_keys(event => {
-    if not key_timing.stops_run(event) { return false }
+    if not stops_run(event) { return false }
     attempt.stop_run()
     true
   })
