@@ -1,6 +1,7 @@
 // The whole evening: a plan for every song, and which one is on the screen.
 import ./attempt { Attempt }
 import ./progress { Damage, Progress, Saves }
+import ./save_trouble { SaveTrouble }
 import ./set_list { songs }
 
 pub type Dialog = rules | hint | clear | bring_back | quit
@@ -10,7 +11,7 @@ pub data Game {
   chosen: Size = 0,
   is_song_open: Bool = false,
   dialog: Dialog? = none,
-  save_trouble: Text? = none,  // why the latest try at saving failed
+  save_trouble: SaveTrouble? = none,  // why the latest try at saving failed
 } where chosen < attempts.size
 
 // No song but the one at `index` has been touched.
@@ -47,7 +48,7 @@ pub fn Game.save(edit self) {
   @save_trouble = match Saves.save(@progress()) {
     :saved => none
     :not_saved(why) => why
-    :timed_out | :canceled | :malformed => "it was interrupted"
+    :timed_out | :canceled | :malformed => :interrupted
   }
 }
 

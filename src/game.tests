@@ -1,6 +1,7 @@
 import sim
 import ./stage { Move, Press }
 import ./testing/attempts { random_attempt, won_attempt }
+import ./testing/fake_saves { FakeSaves }
 import ./testing/solutions { solutions }
 
 fn load(contents: [u8]) -> Game { Game.resume(progress.decode(contents)) }
@@ -84,4 +85,13 @@ test "a save with a changed byte is refused, or else gives just what it now says
   contents[Sim.below(1000)] = byte
   loaded = load(contents) catch _ { return }
   expect loaded.progress() == progress.decode(contents)
+}
+
+test "a save that gets no answer counts as interrupted, until one works" with Saves = FakeSaves {} {
+  var game = Game.new()
+  Saves.save.answer_next(each(:canceled, :malformed, :not_saved(:interrupted)))
+  game.save()
+  expect game.save_trouble == :interrupted
+  game.save()
+  expect game.save_trouble is none
 }

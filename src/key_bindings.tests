@@ -259,7 +259,7 @@ fn check_keys(take game: Game, steps: [Step]) {
         player.session.advance(600ms)
         state.wait_a_bar()
       }
-      :break_disk => Saves.trouble = "the disk failed"
+      :break_disk => Saves.trouble = :disk(:other)
       :mend_disk => Saves.trouble = none
     }
 
@@ -300,7 +300,7 @@ test "each key does what the model says, on each screen" {
 
 test "a key with modifiers does nothing, but for stopping a run if Ctrl isn't among them" {
   set_time_limit(120s)
-  Saves.trouble = "the disk failed"
+  Saves.trouble = :disk(:other)
   var player = Player.new(game: game_in_progress())
   _ = player.press(each_opening())
   opened = copy player.game

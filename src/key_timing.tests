@@ -7,6 +7,7 @@ import unix { FakeTerminal }
 import ./game { Game }
 import ./main { run_on_screen }
 import ./progress { Progress, Saves }
+import ./save_trouble { SaveTrouble }
 import ./stage { Hands }
 import ./testing/attempts { won_attempt }
 import ./testing/every_screen { Screen }
@@ -181,7 +182,7 @@ const keys_of_runs: List<Text> = [" ", " ", " ", "m", "m", "\x1b", "\x01"]
 test "a slow disk doesn't change what any keys do, however they're timed" (_run: u16) {
   set_time_limit(120s)
   run_as_written()
-  Saves.trouble = sim.one_of([none, some("the disk is full")])
+  Saves.trouble = sim.one_of([none, some(SaveTrouble.disk(:full))])
 
   // This plans six bars of the first song, so that a run lasts for a while.
   opening: List<(Duration, Text)> = [(1s, typed("\r{win.trim_suffix(",2,3")}"))]

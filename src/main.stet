@@ -67,14 +67,13 @@ pub fn run_on_screen(edit game: Game) -> ui.Ending {
 
 // term_ui runs the view in a task of its own, which can't hold the file's lock. So another task
 // owns the file, and the view waits for its reply.
-shared port SaveRequests = mailbox.Mailbox<Progress, Text?>
+shared port SaveRequests = mailbox.Mailbox<Progress, Saves.save>
 
 data ByMailbox {}
 
 ByMailbox is Saves {
   fn save(self, latest: Progress) -> Saves.save {
-    trouble = mailbox.call(SaveRequests, latest) catch _ { return :canceled }
-    if trouble is some(why) { :not_saved(why) } else { :saved }
+    mailbox.call(SaveRequests, latest) catch _ { :canceled }
   }
 }
 

@@ -1,5 +1,6 @@
 // "Too small" and "Not saved", which are shown over every screen.
 import ./progress { Saves }
+import ./save_trouble { SaveTrouble }
 import ./set_list { songs }
 import ./testing/every_screen { Screen, win_and_leave }
 import ./testing/fake_saves { FakeSaves }
@@ -19,7 +20,7 @@ test "a window that has no room for the last song's layers says that it's too sm
 // On each screen, with and without a change that isn't saved, starts at the first size and is
 // resized to each of the others.
 fn check_notice(sizes: [(Int, Int)]) {
-  Saves.trouble = "the disk is full"  // Otherwise "Quit?" wouldn't open.
+  Saves.trouble = :disk(:full)  // Otherwise "Quit?" wouldn't open.
   var player = Player.new(sizes[0])
   _ = player.press("{each("", win_and_leave)}{each(Screen.all).keys}")
   opened = copy player.game
@@ -72,7 +73,7 @@ test "a song can be won and run through under the notice, and a resize loses not
 
 // Otherwise a plan could be seen, and then lost, with no warning.
 test "no box or notice hides that the game isn't saved" (columns: AnyColumns, lines: AnyRows) {
-  Saves.trouble = "the disk is full"
+  Saves.trouble = :disk(:full)
   var player = Player.new((columns, lines))
   shown = player.press("{each("\r3xq", win_and_leave)}{each(Screen.all).keys}").lines()
   warning = "Not saved: the disk is full"
@@ -86,8 +87,12 @@ test "no box or notice hides that the game isn't saved" (columns: AnyColumns, li
 test "the longest reason fits beside each song's title and presses, until a save works" {
   index = each(0..songs.size)
   song = songs[index]
-  reason = each("its folder is missing", "can't open .lock file")
-  Saves.trouble = reason
+  (trouble, reason) = each(
+    (SaveTrouble.disk(:missing), "its folder is missing"),
+    (:unusable_lock_file, "can't open .lock file"),
+  )
+
+  Saves.trouble = trouble
   var player = Player.in_song(index)
   keys = "{winning_keys(index)}cy{"m,".repeat(song.bars.size)}"
   heading = "{song.title} Presses {song.bars.size}, best {song.par}, par {song.par}"

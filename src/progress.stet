@@ -1,5 +1,6 @@
 // What's kept from one sitting to the next, and how it's written in a save.
 import json { Json }
+import ./save_trouble { SaveTrouble }
 import ./stage { Move }
 
 // The title only shows that the save is of this song.
@@ -10,7 +11,7 @@ pub data Progress { songs: List<SavedSong> }
 pub Progress is Json { is_saved = true }
 
 pub port Saves {
-  save(latest: Progress) keeps within forever -> saved | not_saved(why: Text)
+  save(latest: Progress) keeps within forever -> saved | not_saved(why: SaveTrouble)
 }
 
 pub table Damage  | message: Str {

@@ -13,7 +13,7 @@ test "q quits at once if nothing has changed, or every change is saved" {
 }
 
 test "holding q comes to rest at the question, and the win is still there after staying" {
-  Saves.trouble = "the disk is full"
+  Saves.trouble = :disk(:full)
   var player = Player.new()
   set_list = player.press("\r{win}q")
   expect set_list.contains("★  1  Soundcheck")
@@ -29,7 +29,7 @@ test "holding q comes to rest at the question, and the win is still there after 
 }
 
 test "one unsaved press in another song's last bar is worth asking about, and only a plain y answers" {
-  Saves.trouble = "the disk is full"
+  Saves.trouble = :disk(:full)
   var player = Player.new()
   _ = player.press("{end}\r{end}mq{home}q")
   player.session.send_keys("\x1by\x19")  // Alt-y and Ctrl-Y

@@ -3,7 +3,8 @@ import cores
 import file_details
 import io
 import ./game { Game }
-import ./progress { Progress }
+import ./progress { Progress, Saves }
+import ./save_trouble { SaveTrouble }
 
 pub type SaveFile {
   path: Path?,  // This is none if there's no home folder, and no file was given.
@@ -31,8 +32,7 @@ pub fn SaveFile.load(edit self) -> Game fails Refused {
   @load_from(path) catch e {
     trouble: Text = match e {
       progress.Damage(damage) => damage.message
-      io.Error { reason: :busy, .. } => "already in use"
-      io.Error(error) => "it can't be read: {explain(error)}"
+      io.Error(error) => save_trouble.refusal(error.reason)
     }
 
     fail Refused { file: path.display(), trouble }
@@ -55,7 +55,7 @@ fn SaveFile.load_from(edit self, path: Path) -> Game {
 }
 
 // Every call on a file goes through this. Most would otherwise stop the task that times the keys.
-fn unblocked<R: Owned>(path: Path, calls: concurrent fn() -> R fails io.Error) -> R {
+fn unblocked<R: Owned, E>(path: Path, calls: concurrent fn() -> R fails E | io.Error) -> R {
   cores.without_blocking(calls) catch cores.Interrupted(_) { fail io.error(path, :canceled) }
 }
 
@@ -70,8 +70,6 @@ fn game_in(contents: List<u8>?) -> Game {
   if contents is some(saved) { Game.resume(progress.decode(saved)) } else { Game.new() }
 }
 
-data UnusableLockFile {}
-
 // The lock is on a file beside the save, since each save is a new file. It ends with the process.
 // It's taken again if that file has gone, as when its folder was removed and made again.
 fn SaveFile.hold_lock(edit self, path: Path, wait: Duration) {
@@ -80,7 +78,7 @@ fn SaveFile.hold_lock(edit self, path: Path, wait: Duration) {
   @lock = unblocked(path, () => io.lock(lock_path, wait)) catch e {
     is_refusal = e.reason is :denied | :not_file | :missing | :not_folder | :invalid
     if is_refusal and unblocked(path, () => io.stat_no_follow(lock_path)) is not none {
-      fail UnusableLockFile {}
+      fail SaveTrouble.unusable_lock_file
     }
 
     fail e
@@ -101,20 +99,20 @@ fn SaveFile.holds(self, lock_path: Path) -> Bool {
   held.device == named.device and held.inode == named.inode
 }
 
-// Returns why it isn't saved, or none once it's safely on the disk. If it's there already, this
-// only reads, so it needs neither the lock nor a folder that can be written.
-pub fn SaveFile.save(edit self, latest: Progress) -> Text? {
-  if @kept != latest { @kept = none } else if @is_intact() { return none }
-  path = @path else return "HOME isn't set"
+// Returns :saved once it's safely on the disk. If it's there already, this only reads, so it needs
+// neither the lock nor a folder that can be written.
+pub fn SaveFile.save(edit self, latest: Progress) -> Saves.save {
+  if @kept != latest { @kept = none } else if @is_intact() { return :saved }
+  path = @path else return :not_saved(:no_home)
   @write(path, latest.encode()) catch e {
     return match e {
-      UnusableLockFile(_) => "can't open .lock file"
-      io.Error(error) => explain(error)
+      SaveTrouble(trouble) => :not_saved(trouble)
+      io.Error(error) => :not_saved(:disk(error.reason))
     }
   }
 
   @kept = latest
-  none
+  :saved
 }
 
 // A game that has never had a file has nothing there to lose.
@@ -128,9 +126,9 @@ fn SaveFile.write(edit self, path: Path, contents: List<u8>) {
   @hold_lock(path, 0s)
 
   // Without this first look, a failed write could take someone else's file for its own work.
-  @refuse_other_file(path, read(path))
+  @refuse_other_file(read(path))
   unblocked(path, () => io.update(path, max_bytes, 0s, found => {
-    @refuse_other_file(path, found)
+    @refuse_other_file(found)
     contents
   })) catch e {
     @note_failed_write(path, contents)
@@ -140,8 +138,8 @@ fn SaveFile.write(edit self, path: Path, contents: List<u8>) {
   @own_contents = [contents]
 }
 
-fn SaveFile.refuse_other_file(self, path: Path, found: [u8]?) {
-  if found is some(there) and not @is_own(there) { fail io.error(path, :exists) }
+fn SaveFile.refuse_other_file(self, found: [u8]?) {
+  if found is some(there) and not @is_own(there) { fail SaveTrouble.other_file }
 }
 
 fn SaveFile.is_own(self, contents: [u8]) -> Bool { @own_contents.any(own => own == contents) }
@@ -152,21 +150,4 @@ fn SaveFile.note_failed_write(edit self, path: Path, contents: List<u8>) {
   @kept = none
   found = read(path) catch _ { return @own_contents.push_unique(contents) }
   if found is some(there) and (there == contents or @is_own(there)) { @own_contents = [there] }
-}
-
-// These have to fit on a song's top row, after its title, its presses and "Not saved".
-fn explain(error: io.Error) -> Text {
-  match error.reason {
-    :missing | :not_folder => "its folder is missing"
-    :exists | :changed => "another file is there"
-    :is_folder => "it's a folder"
-    :not_file => "it's not a file"
-    :busy => "already in use"
-    :denied => "permission denied"
-    :full => "the disk is full"
-    :read_only => "the disk is read-only"
-    :invalid => "its path isn't valid"
-    :other => "the disk failed"
-    else => error.reason.name.replace("_", " ")
-  }
 }

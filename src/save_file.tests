@@ -16,6 +16,14 @@ fn opened(path: Path) -> SaveFile {
   file
 }
 
+// Saves, and returns the reason that the player would read after "Not saved", if any.
+fn SaveFile.trouble_saving(edit self, latest: Progress) -> Text? {
+  outcome = @save(latest)
+  if outcome is :not_saved(why) { return why.message() }
+  expect outcome is :saved
+  none
+}
+
 fn loaded(path: Path) -> Progress {
   var file = SaveFile.new(path)
   file.load().progress()
@@ -25,7 +33,8 @@ test "a missing file is a new game, and the next game gets what was saved last" 
   expect loaded("save") == Game.new().progress() and not io.exists("save")
   for riff in 1..=2 {
     var file = opened("save")
-    expect file.save(with_riff(3)) is none and file.save(with_riff(riff)) is none
+    expect file.trouble_saving(with_riff(3)) is none
+      and file.trouble_saving(with_riff(riff)) is none
     _ = take file
     expect loaded("save") == with_riff(riff)
   }
@@ -47,7 +56,7 @@ test "what can't be read is refused, and gets no lock file" {
 test "a file is in use before and after it's saved, under any name, until its game ends" {
   file_details.make_symlink("save", "link")
   var file = opened(each("save", "link"))
-  if each(true, false) { expect file.save(with_riff(1)) is none }
+  if each(true, false) { expect file.trouble_saving(with_riff(1)) is none }
   expect loaded(each("save", "/here/save", "link")) fails Refused { trouble: "already in use", .. }
   _ = loaded("other")
   _ = take file
@@ -75,7 +84,7 @@ test "a save fails for the same reason by any links as by its own name" {
   file_details.make_folder("read_only", 0o500)
   file_details.make_folder("closed", 0o700)
   file_details.chmod("closed", 0)
-  expect file.save(with_riff(1)) == reason
+  expect file.trouble_saving(with_riff(1)) == reason
 }
 
 type LockFile = absent | usable | read_only | unreadable | pipe | broken_link
@@ -100,33 +109,34 @@ test "the lock file is blamed exactly when one is there that can't be opened" {
 
   var file = opened(each("folder/save", "link"))
   if lock is not :absent | :usable {
-    expect file.save(with_riff(2)) == "can't open .lock file"
+    expect file.trouble_saving(with_riff(2)) == "can't open .lock file"
     if not is_folder_writable { return }
     io.remove("folder/save.lock")
   }
 
   is_writable = is_save_writable and is_folder_writable
-  expect file.save(with_riff(2)) == if is_writable { none } else { "permission denied" }
+  expect file.trouble_saving(with_riff(2)) == if is_writable { none } else { "permission denied" }
 }
 
 test "a full disk leaves the old save, and the next try can work" {
   var file = opened("save")
-  expect file.save(with_riff(1)) is none
+  expect file.trouble_saving(with_riff(1)) is none
   free = replace(edit Fs.free_bytes, 0)
-  expect file.save(with_riff(2)) == "the disk is full" and io.read("save") == with_riff(1).encode()
+  expect file.trouble_saving(with_riff(2)) == "the disk is full"
+    and io.read("save") == with_riff(1).encode()
   Fs.free_bytes = free
-  expect file.save(with_riff(3)) is none and io.read("save") == with_riff(3).encode()
+  expect file.trouble_saving(with_riff(3)) is none and io.read("save") == with_riff(3).encode()
 }
 
 test "wherever a save fails, the game still knows the file for its own" {
   var file = opened("save")
-  if each(true, false) { expect file.save(with_riff(1)) is none }
+  if each(true, false) { expect file.trouble_saving(with_riff(1)) is none }
   Fs.failing_changes = [each(0..10)]
   _ = file.save(with_riff(2))
   Fs.failing_changes = []
 
   latest = with_riff(each(1, 2, 3))
-  expect file.save(latest) is none
+  expect file.trouble_saving(latest) is none
   _ = take file
   Disk.restart(each(0..4))
   expect loaded("save") == latest
@@ -134,26 +144,29 @@ test "wherever a save fails, the game still knows the file for its own" {
 
 test "saving resumes even if the file can't be read just after a save has failed" {
   var file = opened("save")
-  expect file.save(with_riff(1)) is none
+  expect file.trouble_saving(with_riff(1)) is none
   Fs.failing_calls = [each(0..60)] + List.filled(100, 0)
   _ = file.save(with_riff(2))
   Fs.failing_calls = []
-  expect file.save(with_riff(3)) is none and io.read("save") == with_riff(3).encode()
+  expect file.trouble_saving(with_riff(3)) is none and io.read("save") == with_riff(3).encode()
 
   io.save("save", with_riff(each(1, 2)).encode())
-  expect file.save(with_riff(3)) == "another file is there"
+  expect file.trouble_saving(with_riff(3)) == "another file is there"
 }
 
 test "a file that appears, or is changed, is never written over" {
   var file = opened("save")
-  if each(true, false) { expect file.save(with_riff(1)) is none }
+  if each(true, false) { expect file.trouble_saving(with_riff(1)) is none }
   theirs = each(with_riff(2).encode(), [])
   io.save("save", theirs)
-  for riff in [3, 2, 1] { expect file.save(with_riff(riff)) == "another file is there" }
+  for riff in [3, 2, 1] {
+    expect file.trouble_saving(with_riff(riff)) == "another file is there"
+  }
+
   expect io.read("save") == theirs
 
   io.remove("save")
-  expect file.save(with_riff(3)) is none
+  expect file.trouble_saving(with_riff(3)) is none
 }
 
 fn on_disk() -> List<u8>? {
@@ -178,7 +191,7 @@ test "whatever was saved, failed or put back, the game replaces its latest save 
     (found, wanted, fault) = (on_disk(), sim.one_of(saves), Sim.below(4))
     if fault == 0 { Fs.failing_changes = [Sim.below(8)] }
     if fault == 1 { Fs.failing_calls = [Sim.below(40)] }
-    trouble = file.save(wanted)
+    trouble = file.trouble_saving(wanted)
     (Fs.failing_changes, Fs.failing_calls) = ([], [])
 
     is_theirs = found is not none and found != latest
@@ -197,11 +210,11 @@ test "saving what's already there only reads, even once another file has come an
   var file = opened("save")
   io.rename("save", "aside")
   io.save("save", "hello")
-  expect file.save(with_riff(1)) == "another file is there"
+  expect file.trouble_saving(with_riff(1)) == "another file is there"
   io.rename("aside", "save")
 
   changes = Fs.changes_tried
-  expect file.save(with_riff(1)) is none and Fs.changes_tried == changes
+  expect file.trouble_saving(with_riff(1)) is none and Fs.changes_tried == changes
 }
 
 test "a game that began with no save and changed nothing has nothing to save" {
@@ -211,18 +224,18 @@ test "a game that began with no save and changed nothing has nothing to save" {
   if each(true, false) { io.save("save", "hello") }
 
   changes = Fs.changes_tried
-  expect file.save(game.progress()) is none and Fs.changes_tried == changes
+  expect file.trouble_saving(game.progress()) is none and Fs.changes_tried == changes
 }
 
 test "a missing save that's made again lasts, even if the first try fails" {
   var file = opened("save")
-  expect file.save(with_riff(1)) is none
+  expect file.trouble_saving(with_riff(1)) is none
   io.remove("save")
   Fs.failing_changes = [each(0..10)]
   _ = file.save(with_riff(1))
   Fs.failing_changes = []
 
-  expect file.save(with_riff(1)) is none
+  expect file.trouble_saving(with_riff(1)) is none
   _ = take file
   Disk.restart(each(0..4))
   expect loaded("save") == with_riff(1)
@@ -230,20 +243,21 @@ test "a missing save that's made again lasts, even if the first try fails" {
 
 test "of two games that began with no folder, only the first to save gets the file" {
   var first = opened("later/save"), second = opened("later/save")
-  expect first.save(with_riff(1)) == "its folder is missing" and not io.exists("later")
+  expect first.trouble_saving(with_riff(1)) == "its folder is missing" and not io.exists("later")
   io.make_folders("later")
-  expect first.save(with_riff(1)) is none and second.save(with_riff(2)) == "already in use"
+  expect first.trouble_saving(with_riff(1)) is none
+    and second.trouble_saving(with_riff(2)) == "already in use"
   _ = take first
-  expect second.save(with_riff(2)) == "another file is there"
+  expect second.trouble_saving(with_riff(2)) == "another file is there"
 }
 
 test "a folder that's removed and made again is locked again at the next save" {
   io.make_folders("folder")
   var file = opened("folder/save")
   io.remove_tree("folder")
-  expect file.save(with_riff(1)) == "its folder is missing"
+  expect file.trouble_saving(with_riff(1)) == "its folder is missing"
   io.make_folders("folder")
-  expect file.save(with_riff(1)) is none
+  expect file.trouble_saving(with_riff(1)) is none
   expect loaded("folder/save") fails Refused { trouble: "already in use", .. }
   _ = take file
 }

@@ -6,6 +6,7 @@ import ./dialogs
 import ./game { Game }
 import ./look
 import ./progress { Saves }
+import ./save_trouble { SaveTrouble }
 import ./set_list_screen
 import ./song_screen
 
@@ -94,15 +95,15 @@ pub fn show(edit game: Game) {
 const needed_columns = 80
 const needed_rows = 24
 
-fn notices(save_trouble: Text?, columns: Size, rows: Size) {
+fn notices(trouble: SaveTrouble?, columns: Size, rows: Size) {
   var lines = List<Run>()
   if columns < needed_columns or rows < needed_rows {
     text = "Too small: needs {needed_columns} by {needed_rows}".pad_end(columns)
     lines.push(Run { text, style: look.block(look.backdrop.color) })
   }
 
-  if save_trouble is some(why) {
-    lines.push(Run { text: "Not saved: {why}", style: look.block(look.red) })
+  if trouble is some(why) {
+    lines.push(Run { text: "Not saved: {why.message()}", style: look.block(look.red) })
   }
 
   top = lines.first() else return

@@ -33,7 +33,7 @@ test "every box is on the list" {
   expect Dialog.all.all(dialog => Screen.all.any(listed => listed.dialog == dialog))
 }
 
-test "each screen's keys lead to it" with Saves = FakeSaves { trouble: "the disk is full" } {
+test "each screen's keys lead to it" with Saves = FakeSaves { trouble: :disk(:full) } {
   screen = each(Screen.all)
   var player = Player.new()
   _ = player.press(win_and_leave)

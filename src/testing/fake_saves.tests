@@ -1,8 +1,9 @@
 // Stands in for the save file, in tests of the screen and the keys.
 import ../progress { Progress, Saves }
+import ../save_trouble { SaveTrouble }
 
 pub shared type FakeSaves {
-  pub trouble: Text? = none,
+  pub trouble: SaveTrouble? = none,
   pub tries: Int = 0,
   pub kept: Progress? = none,
 }
