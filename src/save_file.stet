@@ -1,4 +1,6 @@
 // The file that holds the player's progress.
+part save_lock
+
 import cores
 import file_details
 import io
@@ -8,7 +10,7 @@ import ./save_trouble { SaveTrouble }
 
 pub type SaveFile {
   path: Path?,  // This is none if there's no home folder, and no file was given.
-  lock: io.Lock? = none,
+  lock: SaveLock = SaveLock {},
   // The contents that this game may write over: those that it loaded, or last put there. There's
   // more than one only if a save failed, and the game couldn't see whether it had got there.
   own_contents: List<List<u8>> = [],
@@ -20,9 +22,6 @@ pub fn SaveFile.new(take path: Path?) -> SaveFile { SaveFile { path, kept: Game.
 
 // A save is about 20 KB at most. This keeps some other, huge file from being read into memory.
 const max_bytes = 1 << 20
-
-// A game that has just been killed can take a moment to let go of its lock.
-const time_to_let_go = 500ms
 
 pub data Refused { file: Text, trouble: Text }
 
@@ -43,11 +42,7 @@ fn SaveFile.load_from(edit self, path: Path) -> Game {
   // This first look is only so that no lock file is left beside something that isn't a save.
   _ = game_in(read(path))
 
-  // Any other trouble with the lock is met again at the first save, and is shown then.
-  @hold_lock(path, time_to_let_go) catch e {
-    if e is io.Error(error) and error.reason is :busy { fail error }
-  }
-
+  @lock.hold_at_start(path)
   contents = read(path)
   game = game_in(contents)
   if contents is some(loaded) { (@own_contents, @kept) = ([loaded], game.progress()) }
@@ -68,35 +63,6 @@ fn read(path: Path) -> List<u8>? {
 
 fn game_in(contents: List<u8>?) -> Game {
   if contents is some(saved) { Game.resume(progress.decode(saved)) } else { Game.new() }
-}
-
-// The lock is on a file beside the save, since each save is a new file. It ends with the process.
-// It's taken again if that file has gone, as when its folder was removed and made again.
-fn SaveFile.hold_lock(edit self, path: Path, wait: Duration) {
-  lock_path: Path = "{unblocked(path, () => target_of(path))}.lock"
-  if unblocked(path, () => @holds(lock_path)) { return }
-  @lock = unblocked(path, () => io.lock(lock_path, wait)) catch e {
-    is_refusal = e.reason is :denied | :not_file | :missing | :not_folder | :invalid
-    if is_refusal and unblocked(path, () => io.stat_no_follow(lock_path)) is not none {
-      fail SaveTrouble.unusable_lock_file
-    }
-
-    fail e
-  }
-}
-
-// resolve_link also says :denied of a link into a missing folder, where no permission is lacking.
-fn target_of(path: Path) -> Path {
-  file_details.resolve_link(path) catch e {
-    fail if e.reason is :denied and io.stat(path) is none { io.error(path, :missing) } else { e }
-  }
-}
-
-fn SaveFile.holds(self, lock_path: Path) -> Bool {
-  lock = @lock else return false
-  named = io.stat(lock_path) else return false
-  held = file_details.metadata_of(lock.file)
-  held.device == named.device and held.inode == named.inode
 }
 
 // Returns :saved once it's safely on the disk. If it's there already, this only reads, so it needs
@@ -123,7 +89,7 @@ fn SaveFile.is_intact(self) -> Bool {
 }
 
 fn SaveFile.write(edit self, path: Path, contents: List<u8>) {
-  @hold_lock(path, 0s)
+  @lock.hold(path, 0s)
 
   // Without this first look, a failed write could take someone else's file for its own work.
   @refuse_other_file(read(path))
