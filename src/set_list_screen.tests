@@ -6,6 +6,8 @@ import ./testing/screen
 import ./testing/solutions { solutions }
 import ./testing/typing { page_down, page_up }
 
+with Saves = FakeSaves {}
+
 // Returns the screen's rows, with single spaces, when these songs are won. The others' plans are
 // right until their last bar.
 fn set_list_with(won: [Size]) -> List<Text> {
@@ -16,7 +18,8 @@ fn set_list_with(won: [Size]) -> List<Text> {
     game.attempts[index] = attempt_at(index, planned)
   }
 
-  screen.draw_game(game, (80, 24)).map(row => screen.text_of(row).words().list().join(" "))
+  var player = Player.new(game: game)
+  screen.plain_rows(player.look())
 }
 
 test "the set list describes each song, and stars just the ones that are won" {
@@ -56,8 +59,7 @@ test "a song's instruments are listed in their own colors" {
   }
 }
 
-test "Page Down and Page Up turn the set list's page, and do nothing in a song"
-    with Saves = FakeSaves {} {
+test "Page Down and Page Up turn the set list's page, and do nothing in a song" {
   var player = Player.new()
   opened = player.press("{page_down}\r")
   expect opened.starts_with(" Headlights")
